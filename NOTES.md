@@ -1,0 +1,22 @@
+# Notes
+
+## Open questions about the spec
+- **Whose value does a union keep for a key that both maps have?** The spec gives only the order.
+  The right map's value wins, as an update would, and the key keeps the left map's place.
+- **When is a cursor's "next surviving entry" decided?** At the removal. The cursor goes to the entry
+  that follows at that moment, and belongs to it from then on. It doesn't go back for an entry that
+  is later put in the gap, even one with the removed key.
+- **What if no entry follows?** The cursor is at the end, and stays there when entries are added.
+- **Does a cursor follow an entry that is moved?** Yes. Its "place" is its entry, and not a position.
+- **What if an insert beside a key, or a rename, names a key that's taken?** It's refused, since going
+  ahead would lose a value or move an entry.
+
+## Rules that must always hold
+1. My entries stay in the order I put them in. An insert, a move or a removal affects only the entry
+   that I named, and puts it exactly where I said.
+2. A key finds the value that I last gave it. No entry is lost or appears twice.
+3. Updating a value or renaming a key never changes its place.
+4. A cursor stays on its entry whatever happens around it. If that entry is removed, it continues
+   with the next surviving one.
+5. A union keeps the left map's order, and then adds the right map's new keys in their own order.
+6. An edit that is refused changes nothing.
