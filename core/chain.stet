@@ -1,0 +1,119 @@
+// The order of a map's entries, as a doubly linked list of their slots.
+//
+// The slots of n entries are always 0..n, so that keys and values can be stored without gaps.
+
+// Where an entry is stored, which says nothing about where it comes in the order.
+pub type Slot = Size
+
+// A slot, or none for the end. The end closes the list into a ring: it comes after the last slot,
+// and before the first.
+pub type Place = Slot?
+
+type Link { previous: Place = none, next: Place = none }
+
+// The links have a type of their own so that a Chain can edit them in several steps.
+type Ring { links: List<Link> = [], end: Link = Link {} }
+
+fn Ring.link(self, place: Place) -> Link {
+  if place is some(slot) { @links[slot] } else { @end }
+}
+
+fn Ring.join(edit self, left: Place, right: Place) {
+  if left is some(slot) { @links[slot].next = right } else { @end.next = right }
+  if right is some(slot) { @links[slot].previous = left } else { @end.previous = left }
+}
+
+// `order` lists the slots from first to last, and `ranks` gives each slot's index in that list.
+pub type Chain {
+  ring: Ring,
+  pub readonly order: ProofOnly<List<Int>>,
+  pub readonly ranks: ProofOnly<List<Int>>,
+}
+  claim @order.size == @ring.links.size and @ranks.size == @order.size
+  claim every rank, slot in @order { 0 <= slot < @ranks.size and @ranks[slot] == rank }
+  claim every slot, rank in @ranks { 0 <= rank < @order.size and @order[rank] == slot }
+  claim every slot, link in @ring.links {
+    is_at(@order, @ranks[slot] - 1, link.previous) and is_at(@order, @ranks[slot] + 1, link.next)
+  }
+  claim is_at(@order, 0, @ring.end.next) and is_at(@order, @order.size - 1, @ring.end.previous)
+
+// Whether this is the place at that rank. Off either side of the order, there's only the end.
+pub spec fn is_at(order: [Int], rank: Int, place: Place) -> Bool {
+  if place is some(slot) {
+    0 <= rank < order.size and order[rank] == slot
+  } else {
+    not 0 <= rank < order.size
+  }
+}
+
+// How many slots come before a place.
+pub spec fn Chain.rank(self, place: Place) -> Int {
+  if place is some(slot) and slot < @ranks.size { @ranks[slot] } else { @order.size }
+}
+
+pub spec fn Chain.has(self, place: Place) -> Bool {
+  if place is some(slot) { slot < @order.size } else { true }
+}
+
+pub fn Chain.new() -> Chain {
+  claim result.order.size == 0
+
+  Chain { ring: Ring {}, order: proof_only([]), ranks: proof_only([]) }
+}
+
+pub fn Chain.after(self, place: Place) -> Place {
+  proved require @has(place)
+  claim @has(result)
+  claim is_at(@order, if place is none { 0 } else { @rank(place) + 1 }, result)
+
+  @ring.link(place).next
+}
+
+pub fn Chain.before(self, place: Place) -> Place {
+  proved require @has(place)
+  claim @has(result)
+  claim is_at(@order, @rank(place) - 1, result)
+
+  @ring.link(place).previous
+}
+
+// Adds the first unused slot, just before `next`.
+pub fn Chain.insert_before(edit self, next: Place) {
+  proved require @has(next)
+  spec at = (old self).rank(next)
+  claim @order == (old @order)[..at] + [old @order.size] + (old @order)[at..]
+
+  slot = @ring.links.size
+  previous = @before(next)
+  @ring.links.push(Link {})
+  @ring.join(previous, slot)
+  @ring.join(slot, next)
+  @order = proof_only(@order[..at] + [slot] + @order[at..])
+  @ranks = proof_only(@ranks.map(rank => if rank < at { rank } else { rank + 1 }) + [at])
+}
+
+// Takes a slot out of the order. The highest slot then takes its number, as in a List's
+// `swap_remove`, but keeps its own place in the order.
+pub fn Chain.swap_remove(edit self, slot: Slot) {
+  proved require @has(slot)
+  spec at = (old self).rank(slot)
+  claim @order.size == old @order.size - 1
+  claim every rank, now in @order {
+    was = (old @order)[if rank < at { rank } else { rank + 1 }]
+    now == if was == @order.size { slot } else { was }
+  }
+
+  gap = @ring.links[slot]
+  @ring.join(gap.previous, gap.next)
+  _ = @ring.links.swap_remove(slot)
+  if @ring.links.get(slot) is some(renumbered) {
+    @ring.join(renumbered.previous, slot)
+    @ring.join(slot, renumbered.next)
+  }
+
+  spec highest = @order.size - 1
+  spec order = @order.with_item_at(@ranks[highest], slot)
+  spec ranks = @ranks.with_item_at(slot, @ranks[highest])[..highest]
+  @order = proof_only(order[..at] + order[at + 1..])
+  @ranks = proof_only(ranks.map(rank => if rank < at { rank } else { rank - 1 }))
+}

@@ -1,0 +1,35 @@
+// Lists the slots, after checking that the backward links tell the same story.
+fn Chain.slots(self) -> List<Slot> {
+  var slots = List<Slot>(), place: Place = none
+  loop {
+    next = @after(place)
+    expect @before(next) == place
+    slots.push(next else return slots)
+    place = next
+  }
+}
+
+fn chain_of(size: Size) -> Chain {
+  var chain = Chain.new()
+  for _ in 0..size { chain.insert_before(none) }
+  chain
+}
+
+test "a new slot goes before the given place" {
+  var chain = chain_of(2)
+  chain.insert_before(0)
+  chain.insert_before(1)
+  expect chain.slots() == [2, 0, 3, 1]
+}
+
+test "the highest slot takes a removed one's number, and not its place" {
+  var chain = chain_of(4)
+  chain.swap_remove(0)
+  expect chain.slots() == [1, 2, 0]
+  chain.swap_remove(1)
+  expect chain.slots() == [1, 0]
+  chain.swap_remove(1)
+  expect chain.slots() == [0]
+  chain.swap_remove(0)
+  expect chain.slots().is_empty()
+}
