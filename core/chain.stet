@@ -77,6 +77,23 @@ pub fn Chain.before(self, place: Place) -> Place {
   @ring.link(place).previous
 }
 
+// Lists the slots from first to last.
+pub fn Chain.slots(self) -> List<Slot> {
+  claim result.size == @order.size and every rank, slot in result { slot == @order[rank] }
+
+  var slots = List<Slot>(), place = @after(none)
+  while place is some(slot) {
+    invariant @has(place) and slots.size == @rank(place)
+    invariant every rank, listed in slots { listed == @order[rank] }
+    decreases @ring.links.size - slots.size
+
+    slots.push(slot)
+    place = @after(slot)
+  }
+
+  slots
+}
+
 // Adds the first unused slot, just before `next`.
 pub fn Chain.insert_before(edit self, next: Place) {
   proved require @has(next)

@@ -1,14 +1,3 @@
-// Lists the slots, after checking that the backward links tell the same story.
-fn Chain.slots(self) -> List<Slot> {
-  var slots = List<Slot>(), place: Place = none
-  loop {
-    next = @after(place)
-    expect @before(next) == place
-    slots.push(next else return slots)
-    place = next
-  }
-}
-
 fn chain_of(size: Size) -> Chain {
   var chain = Chain.new()
   for _ in 0..size { chain.insert_before(none) }

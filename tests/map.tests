@@ -1,0 +1,54 @@
+import ordered { OrderedMap }
+import ./helpers { letters, spelled }
+
+test "entries come back in the order they arrived" {
+  map = letters("cab")
+  expect map.keys() == ["c", "a", "b"] and map.values() == [0, 1, 2]
+  expect map.pairs() == [("c", 0), ("a", 1), ("b", 2)]
+  expect map.iter().map(entry => entry.value) == [0, 1, 2]
+  expect map.iter_reversed().map(entry => entry.value) == [2, 1, 0]
+  expect map.first()?.key == "c" and map.last()?.key == "b"
+}
+
+test "an empty map has nothing to find, walk or remove" {
+  var map = letters("")
+  expect map.is_empty() and map.first() is none and map.last() is none
+  expect map.iter().count() == 0 and map.iter_reversed().count() == 0
+  expect map.get("a") is none and map.remove("a") is none
+}
+
+test "updating a value keeps its place" {
+  var map = letters("abc")
+  expect map.put("a", 7) == 0
+  if edit map.get("b") is some(value) { value += 7 }
+  expect map.pairs() == [("a", 7), ("b", 8), ("c", 2)]
+}
+
+test "a repeated key has its first place and its last value" {
+  expect OrderedMap.of_pairs([(5, 1), (3, 2), (5, 3)]).pairs() == [(5, 3), (3, 2)]
+}
+
+test "a removal closes the gap, and the key goes last if it comes back" {
+  var map = letters("abcd")
+  expect map.remove("b") == 1 and spelled(map) == "acd"
+  map.put("b", 9)
+  expect map.pairs() == [("a", 0), ("c", 2), ("d", 3), ("b", 9)]
+}
+
+data Seat { row: Text, number: Int }
+unique type Ticket { serial: Int }
+
+test "a key can be a record, and a value needn't be copyable" {
+  var tickets = OrderedMap<Seat, Ticket>.new()
+  seat = Seat { row: "F", number: 4 }
+  expect tickets.put(seat, Ticket { serial: 1 }) is none
+  expect tickets.first()?.value.serial == 1
+  expect tickets.remove(seat)?.serial == 1
+}
+
+test "keys and values can borrow from a document's text" {
+  var map = OrderedMap<Str, Str>.new()
+  text: Text = "b=1 a=2"
+  for word in text.words() { map.put(word[..1], word[2..]) }
+  expect map.keys() == ["b", "a"] and map.get("a") == "2"
+}
