@@ -2,6 +2,22 @@
 
 pub module
 
-import ./core/chain { Chain, Place, Slot, is_at }
+import ./core/chain { Chain, Place, Slot, is_at, is_moved, landing }
 
-part map, walking
+part map, walking, placing
+
+// Why an edit was refused. A refused edit changes nothing.
+pub type Refusal =
+  | missing_key     // The key to move or rename isn't there.
+  | missing_anchor  // The key to go beside isn't there.
+  | duplicate_key   // The new key is already there.
+
+Refusal is Shown {
+  fn text(self) -> Text {
+    match self {
+      :missing_key => "there's no such key"
+      :missing_anchor => "there's no such key to go beside"
+      :duplicate_key => "the key is already in use"
+    }
+  }
+}

@@ -109,6 +109,43 @@ pub fn Chain.insert_before(edit self, next: Place) {
   @ranks = proof_only(@ranks.map(rank => if rank < at { rank } else { rank + 1 }) + [at])
 }
 
+// Moves a slot to just before `next`. If that's the slot itself, it stays where it is.
+pub fn Chain.move_before(edit self, slot: Slot, next: Place) {
+  proved require @has(slot) and @has(next)
+  spec source = (old self).rank(slot)
+  spec target = landing(source, (old self).rank(next))
+  claim is_moved(old @order, @order, source, target)
+
+  if next == slot { return }
+  gap = @ring.links[slot]
+  @ring.join(gap.previous, gap.next)
+  @ring.join(@ring.link(next).previous, slot)
+  @ring.join(slot, next)
+
+  spec others = @order.without(source)
+  @order = proof_only(others[..target] + [slot] + others[target..])
+  @ranks = proof_only(@ranks.map(rank => rank_after_move(rank, source, target)))
+}
+
+// The index at which an item lands when it's moved from `source` to just before the item at `next`.
+pub spec fn landing(source: Int, next: Int) -> Int {
+  if source < next { next - 1 } else { next }
+}
+
+// Whether `now` is `was` with the item at `source` moved to `target`, and the rest in their order.
+pub spec fn is_moved<T: Exact + Equal>(was: [T], now: [T], source: Int, target: Int) -> Bool {
+  0 <= source < was.size
+    and 0 <= target < was.size
+    and now == was.without(source)[..target] + [was[source]] + was.without(source)[target..]
+}
+
+spec fn rank_after_move(rank: Int, source: Int, target: Int) -> Int {
+  if rank == source { return target }
+  if source < rank <= target { return rank - 1 }
+  if target <= rank < source { return rank + 1 }
+  rank
+}
+
 // Takes a slot out of the order. The highest slot then takes its number, as in a List's
 // `swap_remove`, but keeps its own place in the order.
 pub fn Chain.swap_remove(edit self, slot: Slot) {
