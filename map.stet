@@ -18,7 +18,7 @@ pub type OrderedMap<K: Key, V> {
   }
 
 // For claims: a key's index in `order`, or the map's size if it's missing.
-pub spec fn OrderedMap.rank(self, key: read K) -> Int {
+pub spec fn OrderedMap.rank(self, key: K) -> Int {
   claim 0 <= result <= @size() and @has(key) == (result < @size())
   claim every index, other in @order { (other == key) == (index == result) }
 
@@ -42,10 +42,10 @@ pub fn OrderedMap.size(self) -> Size { @slot_keys.size }
 
 pub fn OrderedMap.is_empty(self) -> Bool { @slot_keys.is_empty() }
 
-pub fn OrderedMap.has(self, key: read K) -> Bool { @slot_keys.has(key) }
+pub fn OrderedMap.has(self, key: K) -> Bool { @slot_keys.has(key) }
 
 // Returns the stored value, so `if edit map.get(key) is some(value)` can change it in place.
-pub fn OrderedMap.get(self, key: read K) -> edit V? { @slot_values[try @slot_of(key)] }
+pub fn OrderedMap.get(self, key: K) -> edit V? { @slot_values[try @slot_of(key)] }
 
 // Sets a key's value, and returns the one that it had. A new key goes last, and any other keeps its
 // place.
@@ -60,8 +60,31 @@ pub fn OrderedMap.put(edit self, take key: K, take value: V) -> ignorable V? {
   none
 }
 
+// Gives an entry a new key. It keeps its place and its value. This fails if `key` is missing, or
+// else if another entry has `new_key`.
+pub fn OrderedMap.rename(edit self, key: K, take new_key: K) fails Refusal {
+  spec was = old self
+  claim succeeds == (was.has(key) and (key == old new_key or not was.has(old new_key)))
+  claim if fails { identical(self, was) }
+  claim if succeeds { @order == was.order.with_item_at(was.rank(key), old new_key) }
+  claim if succeeds { @rank(old new_key) == was.rank(key) }
+  claim if succeeds { identical(@get(old new_key), was.get(key)) }
+  claim every other: K {
+    other == key or other == old new_key or identical(@get(other), was.get(other))
+  }
+
+  if not @has(key) { fail :missing_key }
+  if new_key == key { return }
+  if @has(new_key) { fail :duplicate_key }
+  @order = proof_only(@order.with_item_at(@rank(key), new_key))
+
+  // The new key is the Set's last, so removing the old one drops it into that very slot.
+  @slot_keys.put(new_key)
+  @slot_keys.swap_remove(key)
+}
+
 // Removes a key and returns its value. The other entries keep their order.
-pub fn OrderedMap.remove(edit self, key: read K) -> ignorable V? {
+pub fn OrderedMap.remove(edit self, key: K) -> ignorable V? {
   spec was = old self
   claim identical(result, was.get(key))
   claim if was.has(key) { @is_without(was, key) } else { identical(self, was) }
@@ -70,7 +93,7 @@ pub fn OrderedMap.remove(edit self, key: read K) -> ignorable V? {
 }
 
 // For claims: whether this map is `was` with one entry taken out.
-pub spec fn OrderedMap.is_without(self, was: OrderedMap<K, V>, key: read K) -> Bool {
+pub spec fn OrderedMap.is_without(self, was: OrderedMap<K, V>, key: K) -> Bool {
   was.has(key)
     and not @has(key)
     and @order == was.order.without(was.rank(key))
@@ -85,7 +108,7 @@ pub spec fn OrderedMap.is_with(self, was: OrderedMap<K, V>, at: Int, key: K, val
     and every other: K { other == key or identical(@get(other), was.get(other)) }
 }
 
-fn OrderedMap.slot_of(self, key: read K) -> Slot? { try @slot_keys.position(key) }
+fn OrderedMap.slot_of(self, key: K) -> Slot? { try @slot_keys.position(key) }
 
 fn OrderedMap.add_entry(edit self, take key: K, take value: V, next: Place) {
   proved require not @has(key) and @chain.has(next)
@@ -98,7 +121,7 @@ fn OrderedMap.add_entry(edit self, take key: K, take value: V, next: Place) {
   @chain.insert_before(next)
 }
 
-fn OrderedMap.remove_entry(edit self, key: read K, slot: Slot) -> V {
+fn OrderedMap.remove_entry(edit self, key: K, slot: Slot) -> V {
   proved require @slot_of(key) == slot
   claim @is_without(old self, key) and identical(some(result), (old self).get(key))
 

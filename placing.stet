@@ -4,8 +4,7 @@ part of ordered
 
 // Adds a new entry just before `anchor`. It fails if the anchor is missing, or else if the key is
 // taken.
-pub fn OrderedMap.insert_before(edit self, anchor: read K, take key: K, take value: V)
-    fails Refusal {
+pub fn OrderedMap.insert_before(edit self, anchor: K, take key: K, take value: V) fails Refusal {
   spec was = old self
   claim succeeds == (was.has(anchor) and not was.has(old key))
   claim if succeeds { @is_with(was, was.rank(anchor), old key, old value) }
@@ -15,8 +14,7 @@ pub fn OrderedMap.insert_before(edit self, anchor: read K, take key: K, take val
 }
 
 // Adds a new entry just after `anchor`. It fails as `insert_before` does.
-pub fn OrderedMap.insert_after(edit self, anchor: read K, take key: K, take value: V)
-    fails Refusal {
+pub fn OrderedMap.insert_after(edit self, anchor: K, take key: K, take value: V) fails Refusal {
   spec was = old self
   claim succeeds == (was.has(anchor) and not was.has(old key))
   claim if succeeds { @is_with(was, was.rank(anchor) + 1, old key, old value) }
@@ -27,7 +25,7 @@ pub fn OrderedMap.insert_after(edit self, anchor: read K, take key: K, take valu
 
 // Moves `key`'s entry to just before `anchor`. It fails if the anchor is missing, or else if the
 // key is. An entry that's moved beside itself stays where it is.
-pub fn OrderedMap.move_before(edit self, anchor: read K, key: read K) fails Refusal {
+pub fn OrderedMap.move_before(edit self, anchor: K, key: K) fails Refusal {
   spec was = old self
   claim succeeds == (was.has(anchor) and was.has(key))
   claim if succeeds { @has_moved(was, key, was.rank(anchor)) } else { identical(self, was) }
@@ -38,7 +36,7 @@ pub fn OrderedMap.move_before(edit self, anchor: read K, key: read K) fails Refu
 }
 
 // Moves `key`'s entry to just after `anchor`. It's otherwise like `move_before`.
-pub fn OrderedMap.move_after(edit self, anchor: read K, key: read K) fails Refusal {
+pub fn OrderedMap.move_after(edit self, anchor: K, key: K) fails Refusal {
   spec was = old self
   claim succeeds == (was.has(anchor) and was.has(key))
   claim if succeeds { @has_moved(was, key, was.rank(anchor) + 1) } else { identical(self, was) }
@@ -49,7 +47,7 @@ pub fn OrderedMap.move_after(edit self, anchor: read K, key: read K) fails Refus
 }
 
 // Makes `key`'s entry the first. It fails if the key is missing.
-pub fn OrderedMap.move_to_front(edit self, key: read K) fails Refusal {
+pub fn OrderedMap.move_to_front(edit self, key: K) fails Refusal {
   spec was = old self
   claim succeeds == was.has(key)
   claim if succeeds { @has_moved(was, key, 0) } else { identical(self, was) }
@@ -59,7 +57,7 @@ pub fn OrderedMap.move_to_front(edit self, key: read K) fails Refusal {
 }
 
 // Makes `key`'s entry the last. It fails if the key is missing.
-pub fn OrderedMap.move_to_back(edit self, key: read K) fails Refusal {
+pub fn OrderedMap.move_to_back(edit self, key: K) fails Refusal {
   spec was = old self
   claim succeeds == was.has(key)
   claim if succeeds { @has_moved(was, key, was.size()) } else { identical(self, was) }
@@ -69,12 +67,12 @@ pub fn OrderedMap.move_to_back(edit self, key: read K) fails Refusal {
 }
 
 // For claims: whether this map is `was` with `key` moved to just before what was at index `next`.
-pub spec fn OrderedMap.has_moved(self, was: OrderedMap<K, V>, key: read K, next: Int) -> Bool {
+pub spec fn OrderedMap.has_moved(self, was: OrderedMap<K, V>, key: K, next: Int) -> Bool {
   is_moved(was.order, @order, was.rank(key), landing(was.rank(key), next))
     and every other: K { identical(@get(other), was.get(other)) }
 }
 
-fn OrderedMap.anchor_slot(self, anchor: read K) -> Slot {
+fn OrderedMap.anchor_slot(self, anchor: K) -> Slot {
   @slot_of(anchor) else fail Refusal.missing_anchor
 }
 
@@ -85,7 +83,7 @@ fn OrderedMap.insert_entry(edit self, take key: K, take value: V, next: Place) {
   @add_entry(key, value, next)
 }
 
-fn OrderedMap.move_entry(edit self, key: read K, next: Place) {
+fn OrderedMap.move_entry(edit self, key: K, next: Place) {
   proved require @chain.has(next)
   spec was = old self
   claim succeeds == was.has(key)

@@ -35,6 +35,21 @@ test "a removal closes the gap, and the key goes last if it comes back" {
   expect map.pairs() == [("a", 0), ("c", 2), ("d", 3), ("b", 9)]
 }
 
+test "a renamed entry keeps its place and its value" {
+  var map = letters("abc")
+  (key, order) = each(("a", "xbc"), ("b", "axc"), ("c", "abx"))
+  map.rename(key, "x")
+  expect spelled(map) == order and map.values() == [0, 1, 2] and not map.has(key)
+}
+
+test "a rename never overwrites another entry" {
+  var map = letters("ab")
+  expect map.rename("a", "b") fails :duplicate_key
+  expect map.rename("x", each("a", "x", "y")) fails :missing_key
+  map.rename("a", "a")
+  expect map.pairs() == [("a", 0), ("b", 1)]
+}
+
 data Seat { row: Text, number: Int }
 unique type Ticket { serial: Int }
 
