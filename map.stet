@@ -8,6 +8,7 @@ pub type OrderedMap<K: Key, V> {
   slot_keys: Set<K>,
   slot_values: List<V>,
   chain: Chain,
+  cursors: CursorTable,
   // For claims: the keys, from first to last. This is what `keys` returns.
   pub readonly order: ProofOnly<List<K>>,
 }
@@ -16,6 +17,7 @@ pub type OrderedMap<K: Key, V> {
   claim every rank, slot in @chain.order {
     0 <= slot < @slot_keys.size and @slot_keys.key_at(slot) == @order[rank]
   }
+  claim every id: CursorId { @chain.has(@cursors.place(id)) }
 
 // For claims: a key's index in `order`, or the map's size if it's missing.
 pub spec fn OrderedMap.rank(self, key: K) -> Int {
@@ -25,10 +27,21 @@ pub spec fn OrderedMap.rank(self, key: K) -> Int {
   @chain.rank(@slot_of(key))
 }
 
+// For claims: the key at an index of `order`, if there is one.
+pub spec fn OrderedMap.key_of_rank(self, rank: Int) -> K? {
+  if 0 <= rank < @order.size { @order[rank] } else { none }
+}
+
 pub fn OrderedMap.new() -> OrderedMap<K, V> {
   claim result.order.is_empty()
 
-  OrderedMap { slot_keys: Set(), slot_values: [], chain: Chain.new(), order: proof_only([]) }
+  OrderedMap {
+    slot_keys: Set(),
+    slot_values: [],
+    chain: Chain.new(),
+    cursors: CursorTable.new(),
+    order: proof_only([]),
+  }
 }
 
 // Puts each pair in turn, so a repeated key has its first place and its last value.
@@ -54,6 +67,7 @@ pub fn OrderedMap.put(edit self, take key: K, take value: V) -> ignorable V? {
   claim @order == if was.has(old key) { was.order } else { was.order + [old key] }
   claim identical(result, was.get(old key)) and identical(@get(old key), some(old value))
   claim every other: K { other == old key or identical(@get(other), was.get(other)) }
+  claim @keeps_cursors(was)
 
   if @slot_of(key) is some(slot) { return replace(edit @slot_values[slot], value) }
   @add_entry(key, value, none)
@@ -72,6 +86,8 @@ pub fn OrderedMap.rename(edit self, key: K, take new_key: K) fails Refusal {
   claim every other: K {
     other == key or other == old new_key or identical(@get(other), was.get(other))
   }
+
+  claim if succeeds { @passes_cursors(was, key, old new_key) }
 
   if not @has(key) { fail :missing_key }
   if new_key == key { return }
@@ -92,11 +108,12 @@ pub fn OrderedMap.remove(edit self, key: K) -> ignorable V? {
   @remove_entry(key, try @slot_of(key))
 }
 
-// For claims: whether this map is `was` with one entry taken out.
+// For claims: whether this map is `was` with one entry taken out, and its cursors on the next.
 pub spec fn OrderedMap.is_without(self, was: OrderedMap<K, V>, key: K) -> Bool {
   was.has(key)
     and not @has(key)
     and @order == was.order.without(was.rank(key))
+    and @passes_cursors(was, key, was.key_of_rank(was.rank(key) + 1))
     and every other: K { other == key or identical(@get(other), was.get(other)) }
 }
 
@@ -105,6 +122,7 @@ pub spec fn OrderedMap.is_with(self, was: OrderedMap<K, V>, at: Int, key: K, val
   0 <= at <= was.size()
     and @order == was.order[..at] + [key] + was.order[at..]
     and identical(@get(key), some(value))
+    and @keeps_cursors(was)
     and every other: K { other == key or identical(@get(other), was.get(other)) }
 }
 
@@ -126,8 +144,10 @@ fn OrderedMap.remove_entry(edit self, key: K, slot: Slot) -> V {
   claim @is_without(old self, key) and identical(some(result), (old self).get(key))
 
   @order = proof_only(@order.without(@rank(key)))
+  @cursors.move_all(slot, @chain.after(slot))
 
-  // All three fill the gap with their highest slot.
+  // The entry in the highest slot fills the gap, and its cursors come with it.
+  @cursors.move_all(@slot_keys.size - 1, slot)
   @slot_keys.swap_remove(key)
   @chain.swap_remove(slot)
   @slot_values.swap_remove(slot)

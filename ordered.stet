@@ -3,12 +3,13 @@
 pub module
 
 import ./core/chain { Chain, Place, Slot, is_at, is_moved, landing }
+import ./core/cursor_table { CursorId, CursorTable }
 
-part map, walking, placing
+part map, walking, placing, cursors
 
 // Why an edit was refused. A refused edit changes nothing.
 pub type Refusal =
-  | missing_key     // The key to move or rename isn't there.
+  | missing_key     // The key to move, rename or seek isn't there.
   | missing_anchor  // The key to go beside isn't there.
   | duplicate_key   // The new key is already there.
 

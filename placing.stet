@@ -69,6 +69,7 @@ pub fn OrderedMap.move_to_back(edit self, key: K) fails Refusal {
 // For claims: whether this map is `was` with `key` moved to just before what was at index `next`.
 pub spec fn OrderedMap.has_moved(self, was: OrderedMap<K, V>, key: K, next: Int) -> Bool {
   is_moved(was.order, @order, was.rank(key), landing(was.rank(key), next))
+    and @keeps_cursors(was)
     and every other: K { identical(@get(other), was.get(other)) }
 }
 

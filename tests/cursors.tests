@@ -1,0 +1,73 @@
+import ./helpers { letters }
+
+test "a cursor steps both ways, and stops at each end" {
+  var map = letters("ab")
+  cursor = map.cursor_at_start()
+  expect not map.retreat(cursor) and map.key_at(cursor) == "a"
+  expect map.advance(cursor) and map.key_at(cursor) == "b"
+  expect map.advance(cursor) and map.key_at(cursor) is none and map.value_at(cursor) is none
+  expect not map.advance(cursor)
+  expect map.retreat(cursor) and map.key_at(cursor) == "b"
+}
+
+test "a cursor can only be put on a key that's there" {
+  var map = letters("ab")
+  expect map.cursor_at("x") is none
+  cursor = map.cursor_at_end()
+  map.seek(cursor, "b")
+  expect map.seek(cursor, "x") fails :missing_key
+  expect map.key_at(cursor) == "b"
+}
+
+test "a cursor stays with its entry through every edit" {
+  var map = letters("abcd")
+  cursor = try map.cursor_at("d")
+  map.remove("a")
+  map.insert_before("d", "x", 8)
+  map.put("d", 9)
+  map.rename("d", "e")
+  map.put("d", 0)
+  map.move_to_front("e")
+  expect map.key_at(cursor) == "e" and map.value_at(cursor) == 9
+}
+
+test "a cursor whose entry is removed continues with the next survivor" {
+  var map = letters("abcde")
+  cursors = [try map.cursor_at("b"), try map.cursor_at("b"), try map.cursor_at("d")]
+  for letter in each("bcd", "bdc", "cbd", "cdb", "dbc", "dcb").chars { map.remove("{letter}") }
+  expect cursors.all(cursor => map.key_at(cursor) == "e")
+}
+
+test "a cursor doesn't go back to a removed key that returns" {
+  var map = letters("abc")
+  cursor = try map.cursor_at("b")
+  map.remove("b")
+  map.insert_after("a", "b", 1)
+  expect map.key_at(cursor) == "c"
+}
+
+test "with no survivor after it, a cursor goes to the end and stays there" {
+  var map = letters("ab")
+  cursor = try map.cursor_at("b")
+  map.remove("b")
+  map.put("c", 2)
+  expect map.key_at(cursor) is none
+  expect map.retreat(cursor) and map.key_at(cursor) == "c"
+}
+
+test "a copy of a map has its own copy of each cursor" {
+  var map = letters("ab")
+  cursor = map.cursor_at_start()
+  saved = copy map
+  map.remove("a")
+  expect map.key_at(cursor) == "b" and saved.key_at(cursor) == "a"
+}
+
+test "a closed cursor isn't mistaken for a later one" {
+  var map = letters("ab")
+  closed = map.cursor_at_start()
+  map.close(closed)
+  later = map.cursor_at_start()
+  map.close(closed)
+  expect not map.is_open(closed) and map.key_at(later) == "a"
+}
