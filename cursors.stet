@@ -100,6 +100,27 @@ pub fn OrderedMap.seek(edit self, cursor: Cursor, key: K) fails Refusal {
   @cursors.move(cursor.id, slot)
 }
 
+// Adds a new entry just before a cursor. The cursor stays on its own entry, so a run of inserts
+// comes out in order. This fails if the key is taken.
+pub fn OrderedMap.insert_at(edit self, cursor: Cursor, take key: K, take value: V) fails Refusal {
+  require @is_open(cursor)
+  spec was = old self
+  claim fails == was.has(old key)
+  claim if succeeds { @is_with(was, was.cursor_rank(cursor), old key, old value) }
+  claim if fails { identical(self, was) }
+
+  @insert_entry(key, value, @cursors.place_of(cursor.id))
+}
+
+// Removes and returns the entry under a cursor, or returns none at the end. The cursor is then on
+// the next entry, so advancing it as well would skip one.
+pub fn OrderedMap.remove_at<K: Key + Copy, V>(edit self, cursor: Cursor) -> ignorable (K, V)? {
+  require @is_open(cursor)
+  claim @has_popped(old self, (old self).key_under(cursor), result)
+
+  @pop(@cursors.place_of(cursor.id))
+}
+
 fn OrderedMap.open_cursor(edit self, place: Place) -> Cursor {
   proved require @chain.has(place)
 

@@ -74,6 +74,14 @@ pub fn OrderedMap.put(edit self, take key: K, take value: V) -> ignorable V? {
   none
 }
 
+// Returns a key's stored value, as `get` does. If the key is missing, it's first added last, with
+// `value`.
+pub fn OrderedMap.get_or_insert(edit self, take key: K, take value: V) -> edit V {
+  slot = @slot_of(key) else @size()
+  if slot == @size() { @add_entry(key, value, none) }
+  @slot_values[slot]
+}
+
 // Gives an entry a new key. It keeps its place and its value. This fails if `key` is missing, or
 // else if another entry has `new_key`.
 pub fn OrderedMap.rename(edit self, key: K, take new_key: K) fails Refusal {
@@ -108,6 +116,56 @@ pub fn OrderedMap.remove(edit self, key: K) -> ignorable V? {
   @remove_entry(key, try @slot_of(key))
 }
 
+// Removes and returns the first entry, if there is one.
+pub fn OrderedMap.pop_first<K: Key + Copy, V>(edit self) -> ignorable (K, V)? {
+  claim @has_popped(old self, (old self).key_of_rank(0), result)
+
+  @pop(@chain.after(none))
+}
+
+// Removes and returns the last entry, if there is one.
+pub fn OrderedMap.pop_last<K: Key + Copy, V>(edit self) -> ignorable (K, V)? {
+  claim @has_popped(old self, (old self).key_of_rank((old self).size() - 1), result)
+
+  @pop(@chain.before(none))
+}
+
+// Calls `keep` on each entry in order, and removes those for which it returns false. If it fails,
+// the entries that were removed so far stay removed.
+pub fn OrderedMap.retain<K: Key + Copy, V, E>(edit self, keep: fn(K, V) -> Bool fails E) fails E {
+  for key in @keys() {
+    if @get(key) is some(value) and not keep(key, value) { _ = @remove(key) }
+  }
+}
+
+// Removes every entry, which leaves every open cursor at the end.
+pub fn OrderedMap.clear(edit self) {
+  claim @order.is_empty()
+  claim every cursor: Cursor { @is_open(cursor) == (old self).is_open(cursor) }
+
+  var cursors = replace(edit @cursors, CursorTable.new())
+  for slot in 0..@size() {
+    invariant every id: CursorId { cursors.is_open(id) == (old @cursors).is_open(id) }
+    invariant every id: CursorId {
+      if cursors.place(id) is some(at) { slot <= at < @size() }
+    }
+
+    cursors.move_all(slot, none)
+  }
+
+  self = OrderedMap { ..OrderedMap<K, V>.new(), cursors }
+}
+
+// For claims: whether `key`'s entry was removed from `was` and returned, or with no key, nothing
+// was.
+pub spec fn OrderedMap.has_popped(self, was: OrderedMap<K, V>, key: K?, popped: (K, V)?) -> Bool {
+  if popped is some(pair) {
+    key == pair.0 and identical(was.get(pair.0), some(pair.1)) and @is_without(was, pair.0)
+  } else {
+    key is none and identical(self, was)
+  }
+}
+
 // For claims: whether this map is `was` with one entry taken out, and its cursors on the next.
 pub spec fn OrderedMap.is_without(self, was: OrderedMap<K, V>, key: K) -> Bool {
   was.has(key)
@@ -137,6 +195,16 @@ fn OrderedMap.add_entry(edit self, take key: K, take value: V, next: Place) {
   @slot_keys.put(key)
   @slot_values.push(value)
   @chain.insert_before(next)
+}
+
+fn OrderedMap.pop<K: Key + Copy, V>(edit self, place: Place) -> (K, V)? {
+  proved require @chain.has(place)
+  claim @has_popped(old self, (old self).key_of_rank((old @chain).rank(place)), result)
+
+  slot = try place
+  key: K = copy @slot_keys.key_at(slot)
+  value = @remove_entry(key, slot)
+  (key, value)
 }
 
 fn OrderedMap.remove_entry(edit self, key: K, slot: Slot) -> V {

@@ -1,4 +1,4 @@
-import ./helpers { letters }
+import ./helpers { letters, spelled }
 
 test "a cursor steps both ways, and stops at each end" {
   var map = letters("ab")
@@ -70,4 +70,40 @@ test "a closed cursor isn't mistaken for a later one" {
   later = map.cursor_at_start()
   map.close(closed)
   expect not map.is_open(closed) and map.key_at(later) == "a"
+}
+
+test "a walk can edit and remove entries as it goes" {
+  var map = letters("abcde")
+  cursor = map.cursor_at_start()
+  while map.key_at(cursor) is some(key) {
+    if "abe".contains(key) {
+      map.remove_at(cursor)
+    } else {
+      map.rename(key, key.upper_ascii())
+      if edit map.value_at(cursor) is some(value) { value *= 10 }
+      map.advance(cursor)
+    }
+  }
+
+  expect map.remove_at(cursor) is none and map.pairs() == [("C", 20), ("D", 30)]
+}
+
+test "inserts at a cursor come out in order, and before it" {
+  var map = letters("a")
+  (cursor, order) = each((map.cursor_at_start(), "xya"), (map.cursor_at_end(), "axy"))
+  map.insert_at(cursor, "x", 1)
+  map.insert_at(cursor, "y", 2)
+  expect map.insert_at(cursor, "a", 3) fails :duplicate_key
+  expect spelled(map) == order
+}
+
+test "cursors survive retain and clear" {
+  var map = letters("abcd")
+  cursor = try map.cursor_at("b")
+  map.retain((key, _) => key == "a" or key == "d")
+  expect map.key_at(cursor) == "d"
+  map.clear()
+  map.put("x", 0)
+  map.put("y", 1)
+  expect spelled(map) == "xy" and map.key_at(cursor) is none
 }

@@ -50,6 +50,36 @@ test "a rename never overwrites another entry" {
   expect map.pairs() == [("a", 0), ("b", 1)]
 }
 
+test "get_or_insert adds only a key that's missing" {
+  var counts = OrderedMap<Text, Int>.new()
+  for word in "to be or not to be".words() { counts.get_or_insert(word, 0) += 1 }
+  expect counts.pairs() == [("to", 2), ("be", 2), ("or", 1), ("not", 1)]
+}
+
+test "entries can be popped from either end" {
+  var map = letters("abc")
+  expect map.pop_first() == ("a", 0) and map.pop_last() == ("c", 2) and map.pop_last() == ("b", 1)
+  expect map.pop_first() is none and map.pop_last() is none
+}
+
+test "retain visits each entry once, in order" {
+  var map = letters("abcde"), visited = ""
+  map.retain((key, value) => {
+    visited.add(key)
+    value % 2 == 1
+  })
+
+  expect visited == "abcde" and spelled(map) == "bd"
+}
+
+data Stop {}
+
+test "retain stops at its closure's first failure" {
+  var map = letters("abc")
+  expect map.retain((key, _) => if key == "b" { fail Stop {} } else { false }) fails Stop {}
+  expect spelled(map) == "bc"
+}
+
 data Seat { row: Text, number: Int }
 unique type Ticket { serial: Int }
 
