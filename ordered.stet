@@ -5,7 +5,7 @@ pub module
 import ./core/chain { Chain, Place, Slot, is_at, is_moved, landing }
 import ./core/cursor_table { CursorId, CursorTable }
 
-part map, walking, placing, cursors
+part map, walking, placing, cursors, combining
 
 // Why an edit was refused. A refused edit changes nothing.
 pub type Refusal =
