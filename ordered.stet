@@ -1,11 +1,12 @@
-// A hash map that remembers the order of its entries.
+// A hash map and a hash set that remember their order, with moves beside other keys, renaming in
+// place, and cursors that survive edits.
 
 pub module
 
 import ./core/chain { Chain, Place, Slot, is_at, is_moved, landing }
 import ./core/cursor_table { CursorId, CursorTable }
 
-part map, walking, placing, cursors, combining
+part map, walking, placing, cursors, combining, set
 
 // Why an edit was refused. A refused edit changes nothing.
 pub type Refusal =
