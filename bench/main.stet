@@ -1,0 +1,100 @@
+// Times each kind of operation on a large map, and checks the answers. The argument is the number
+// of entries.
+
+import ordered { OrderedMap }
+
+type Numbers = OrderedMap<Int, Int>
+
+fn numbers(size: Size) -> Numbers {
+  var map = Numbers.new()
+  for key in 0..size { map.put(key, key) }
+  map
+}
+
+// Runs a job that returns whether its answers were right.
+fn timed<E>(name: Str, size: Size, job: fn() -> Bool fails E) {
+  start = Clock.monotonic()
+  if not job() { panic("a job gave a wrong answer") }
+  elapsed = Clock.monotonic() - start
+  Console.print("{name.pad_end(32)}{elapsed.micros() * 1000 / size} ns an entry")
+}
+
+fn time_entries(size: Size) {
+  var map = Numbers.new()
+  timed("put", size, () => {
+    map = numbers(size)
+    map.size() == size
+  })
+
+  timed("get", size, () => {
+    for key in 0..size {
+      if map.get(key) != key { return false }
+    }
+
+    true
+  })
+
+  timed("move_before", size, () => {
+    for key in 1..size { map.move_before(key - 1, key) }
+    map.last()?.value == 0
+  })
+
+  timed("rename", size, () => {
+    for key in 0..size { map.rename(key, key + size) }
+    map.get(size) == 0
+  })
+
+  timed("iter", size, () => {
+    var expected = size
+    map.iter().all(entry => {
+      expected -= 1
+      entry.key == expected + size and entry.value == expected
+    })
+  })
+
+  other = numbers(size)
+  timed("put_all", size, () => {
+    map.put_all(other)
+    map.size() == 2 * size
+  })
+
+  timed("remove", size, () => {
+    for key in size..2 * size { map.remove(key) }
+    map == other
+  })
+}
+
+fn time_cursors(size: Size) {
+  var map = numbers(size)
+  timed("advance", size, () => {
+    cursor = map.cursor_at_start()
+    var steps = 0
+    while map.advance(cursor) { steps += 1 }
+    map.close(cursor)
+    steps == size
+  })
+
+  // The hard case: every entry has a cursor, and each removal hands on all that came before it.
+  cursors = map.keys().filter_map(key => map.cursor_at(key))
+  timed("remove, with a cursor on each", size, () => {
+    while map.size() > 1 { map.pop_first() }
+    cursors.size == size and cursors.all(cursor => map.key_at(cursor) == size - 1)
+  })
+}
+
+fn main() -> u8 {
+  size = if Env.args() is [argument] and argument.to_int() is some(n) and n > 0 {
+    Size.of(n)
+  } else {
+    none
+  }
+
+  entries = size else {
+    Log.line("give the number of entries, such as 1000000")
+    return 2
+  }
+
+  time_entries(entries)
+  time_cursors(entries)
+  0
+}
