@@ -1,0 +1,104 @@
+// Laws about the harm that an edit must never do. This file is only here for its proofs.
+//
+// A generic function is proved for the types that it's called with, and the set's calls have no
+// values to get wrong. So every method that has a claim about values must be called here too.
+
+import ./ordered { Cursor, OrderedMap }
+
+pub type Document = OrderedMap<Int, Int>
+
+pub type Edit =
+  | put
+  | remove
+  | rename
+  | insert_before
+  | insert_after
+  | move_before
+  | move_after
+  | move_to_front
+  | move_to_back
+
+// Editing one key never disturbs the others, whether or not the edit is refused. `other` is the
+// anchor or the new name.
+pub fn edit_spares_bystanders(
+  edit document: Document,
+  change: Edit,
+  key: Int,
+  other: Int,
+  value: Int,
+) {
+  claim spares_all_but(old document, document, key)
+
+  match change {
+    :put => document.put(key, value)
+    :remove => document.remove(key)
+    :rename => document.rename(key, other)
+    :insert_before => document.insert_before(other, key, value)
+    :insert_after => document.insert_after(other, key, value)
+    :move_before => document.move_before(other, key)
+    :move_after => document.move_after(other, key)
+    :move_to_front => document.move_to_front(key)
+    :move_to_back => document.move_to_back(key)
+  }
+}
+
+// Every other entry keeps its value and its cursors, and no two of them change places.
+spec fn spares_all_but(was: Document, now: Document, edited: Int) -> Bool {
+  (every key: Int {
+    if key != edited and was.has(key) { now.get(key) == was.get(key) }
+  })
+    and (every cursor: Cursor {
+      if was.key_under(cursor) is some(key) and key != edited { now.key_under(cursor) == key }
+    })
+    and every a: Int {
+      every b: Int {
+        if a != edited and b != edited and was.rank(a) < was.rank(b) < was.size() {
+          now.rank(a) < now.rank(b)
+        }
+      }
+    }
+}
+
+// A cursor finds the next survivor whichever of two neighbors is removed first.
+pub fn cursor_finds_the_survivor(
+  edit document: Document,
+  first: Int,
+  second: Int,
+  is_backward: Bool,
+) -> Int? {
+  spec was = old document
+  claim if was.has(second) and was.rank(second) == was.rank(first) + 1 {
+    result == was.key_of_rank(was.rank(first) + 2)
+  }
+
+  cursor = try document.cursor_at(first)
+  document.remove(if is_backward { second } else { first })
+  document.remove(if is_backward { first } else { second })
+  document.key_at(cursor)
+}
+
+// A union loses no key, invents none, and moves none of the left map's.
+pub fn union_spares_the_left(left: Document, right: Document) -> Document {
+  claim every key: Int { result.has(key) == (left.has(key) or right.has(key)) }
+  claim every key: Int {
+    if left.has(key) { result.rank(key) == left.rank(key) }
+  }
+
+  left.union(right)
+}
+
+// Calls the methods that no law above does.
+pub fn call_the_rest(key: Int, value: Int) {
+  var document = Document.new()
+  cursor = document.cursor_at_end()
+  document.insert_at(cursor, key, value)
+  _ = (document.keys(), document.values(), document.pairs(), document.cursor_at_start())
+  document.seek(cursor, key)
+  document.advance(cursor)
+  document.retreat(cursor)
+  document.remove_at(cursor)
+  document.close(cursor)
+  document.pop_first()
+  document.pop_last()
+  document.clear()
+}
