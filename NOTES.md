@@ -20,3 +20,12 @@
    with the next surviving one.
 5. A union keeps the left map's order, and then adds the right map's new keys in their own order.
 6. An edit that is refused changes nothing.
+
+## Other rules
+- Moving an entry beside itself, or renaming a key to itself, succeeds and changes nothing.
+- When an edit has two faults, a missing anchor is reported first, and a duplicate key last.
+- A key that's repeated in `of_pairs` has its first place and its last value. JSON that repeats a key is
+  refused.
+- An intersection or a difference keeps the left map's order and values.
+- A combined map has the left map's cursors, and none of the right's.
+- `clear` leaves cursors open, at the end.

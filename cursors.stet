@@ -122,7 +122,7 @@ pub fn OrderedMap.remove_at<K: Key + Copy, V>(edit self, cursor: Cursor) -> igno
 }
 
 fn OrderedMap.open_cursor(edit self, place: Place) -> Cursor {
-  proved require @chain.has(place)
+  require @chain.has(place)
 
   Cursor { id: @cursors.open(place) }
 }
@@ -133,7 +133,13 @@ pub spec fn OrderedMap.cursor_rank(self, cursor: Cursor) -> Int {
 }
 
 // For claims: the key that a cursor is on, or none if it's at the end or closed.
-pub spec fn OrderedMap.key_under(self, cursor: Cursor) -> K? { @key_of_rank(@cursor_rank(cursor)) }
+pub spec fn OrderedMap.key_under(self, cursor: Cursor) -> K? {
+  if @cursors.place(cursor.id) is some(slot) and slot < @size() {
+    @slot_keys.key_at(slot)
+  } else {
+    none
+  }
+}
 
 // For claims: whether every cursor is on the key that it was on in `was`.
 pub spec fn OrderedMap.keeps_cursors(self, was: OrderedMap<K, V>) -> Bool {

@@ -29,7 +29,18 @@ pub spec fn OrderedMap.rank(self, key: K) -> Int {
 
 // For claims: the key at an index of `order`, if there is one.
 pub spec fn OrderedMap.key_of_rank(self, rank: Int) -> K? {
-  if 0 <= rank < @order.size { @order[rank] } else { none }
+  claim if 0 <= rank < @size() {
+    result is some(key) and key == @order[rank]
+  } else {
+    result is none
+  }
+
+  // Reading `order` here would be simpler, but a proof couldn't tell that a Text from it is valid.
+  if 0 <= rank < @chain.order.size and 0 <= @chain.order[rank] < @size() {
+    @slot_keys.key_at(@chain.order[rank])
+  } else {
+    none
+  }
 }
 
 pub fn OrderedMap.new() -> OrderedMap<K, V> {
@@ -187,7 +198,7 @@ pub spec fn OrderedMap.is_with(self, was: OrderedMap<K, V>, at: Int, key: K, val
 fn OrderedMap.slot_of(self, key: K) -> Slot? { try @slot_keys.position(key) }
 
 fn OrderedMap.add_entry(edit self, take key: K, take value: V, next: Place) {
-  proved require not @has(key) and @chain.has(next)
+  require not @has(key) and @chain.has(next)
   claim @is_with(old self, (old @chain).rank(next), old key, old value)
 
   spec at = @chain.rank(next)
@@ -198,7 +209,7 @@ fn OrderedMap.add_entry(edit self, take key: K, take value: V, next: Place) {
 }
 
 fn OrderedMap.pop<K: Key + Copy, V>(edit self, place: Place) -> (K, V)? {
-  proved require @chain.has(place)
+  require @chain.has(place)
   claim @has_popped(old self, (old self).key_of_rank((old @chain).rank(place)), result)
 
   slot = try place
@@ -208,7 +219,7 @@ fn OrderedMap.pop<K: Key + Copy, V>(edit self, place: Place) -> (K, V)? {
 }
 
 fn OrderedMap.remove_entry(edit self, key: K, slot: Slot) -> V {
-  proved require @slot_of(key) == slot
+  require slot < @size() and @slot_keys.key_at(slot) == key
   claim @is_without(old self, key) and identical(some(result), (old self).get(key))
 
   @order = proof_only(@order.without(@rank(key)))

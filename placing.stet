@@ -78,14 +78,14 @@ fn OrderedMap.anchor_slot(self, anchor: K) -> Slot {
 }
 
 fn OrderedMap.insert_entry(edit self, take key: K, take value: V, next: Place) {
-  proved require @chain.has(next)
+  require @chain.has(next)
 
   if @has(key) { fail Refusal.duplicate_key }
   @add_entry(key, value, next)
 }
 
 fn OrderedMap.move_entry(edit self, key: K, next: Place) {
-  proved require @chain.has(next)
+  require @chain.has(next)
   spec was = old self
   claim succeeds == was.has(key)
   claim if succeeds { @has_moved(was, key, was.chain.rank(next)) } else { identical(self, was) }

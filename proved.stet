@@ -5,7 +5,7 @@
 
 import ./ordered { Cursor, OrderedMap }
 
-pub type Document = OrderedMap<Int, Int>
+pub type Document = OrderedMap<Text, Text>
 
 pub type Edit =
   | put
@@ -23,9 +23,9 @@ pub type Edit =
 pub fn edit_spares_bystanders(
   edit document: Document,
   change: Edit,
-  key: Int,
-  other: Int,
-  value: Int,
+  key: Text,
+  other: Text,
+  value: Text,
 ) {
   claim spares_all_but(old document, document, key)
 
@@ -43,15 +43,15 @@ pub fn edit_spares_bystanders(
 }
 
 // Every other entry keeps its value and its cursors, and no two of them change places.
-spec fn spares_all_but(was: Document, now: Document, edited: Int) -> Bool {
-  (every key: Int {
+spec fn spares_all_but(was: Document, now: Document, edited: Text) -> Bool {
+  (every key: Text {
     if key != edited and was.has(key) { now.get(key) == was.get(key) }
   })
     and (every cursor: Cursor {
       if was.key_under(cursor) is some(key) and key != edited { now.key_under(cursor) == key }
     })
-    and every a: Int {
-      every b: Int {
+    and every a: Text {
+      every b: Text {
         if a != edited and b != edited and was.rank(a) < was.rank(b) < was.size() {
           now.rank(a) < now.rank(b)
         }
@@ -62,10 +62,10 @@ spec fn spares_all_but(was: Document, now: Document, edited: Int) -> Bool {
 // A cursor finds the next survivor whichever of two neighbors is removed first.
 pub fn cursor_finds_the_survivor(
   edit document: Document,
-  first: Int,
-  second: Int,
+  first: Text,
+  second: Text,
   is_backward: Bool,
-) -> Int? {
+) -> Text? {
   spec was = old document
   claim if was.has(second) and was.rank(second) == was.rank(first) + 1 {
     result == was.key_of_rank(was.rank(first) + 2)
@@ -79,8 +79,8 @@ pub fn cursor_finds_the_survivor(
 
 // A union loses no key, invents none, and moves none of the left map's.
 pub fn union_spares_the_left(left: Document, right: Document) -> Document {
-  claim every key: Int { result.has(key) == (left.has(key) or right.has(key)) }
-  claim every key: Int {
+  claim every key: Text { result.has(key) == (left.has(key) or right.has(key)) }
+  claim every key: Text {
     if left.has(key) { result.rank(key) == left.rank(key) }
   }
 
@@ -88,7 +88,7 @@ pub fn union_spares_the_left(left: Document, right: Document) -> Document {
 }
 
 // Calls the methods that no law above does.
-pub fn call_the_rest(key: Int, value: Int) {
+pub fn call_the_rest(key: Text, value: Text) {
   var document = Document.new()
   cursor = document.cursor_at_end()
   document.insert_at(cursor, key, value)

@@ -51,8 +51,8 @@ pub spec fn Chain.rank(self, place: Place) -> Int {
   if place is some(slot) and slot < @ranks.size { @ranks[slot] } else { @order.size }
 }
 
-pub spec fn Chain.has(self, place: Place) -> Bool {
-  if place is some(slot) { slot < @order.size } else { true }
+pub fn Chain.has(self, place: Place) -> Bool {
+  if place is some(slot) { slot < @ring.links.size } else { true }
 }
 
 pub fn Chain.new() -> Chain {
@@ -62,7 +62,7 @@ pub fn Chain.new() -> Chain {
 }
 
 pub fn Chain.after(self, place: Place) -> Place {
-  proved require @has(place)
+  require @has(place)
   claim @has(result)
   claim is_at(@order, if place is none { 0 } else { @rank(place) + 1 }, result)
 
@@ -70,7 +70,7 @@ pub fn Chain.after(self, place: Place) -> Place {
 }
 
 pub fn Chain.before(self, place: Place) -> Place {
-  proved require @has(place)
+  require @has(place)
   claim @has(result)
   claim is_at(@order, @rank(place) - 1, result)
 
@@ -96,7 +96,7 @@ pub fn Chain.slots(self) -> List<Slot> {
 
 // Adds the first unused slot, just before `next`.
 pub fn Chain.insert_before(edit self, next: Place) {
-  proved require @has(next)
+  require @has(next)
   spec at = (old self).rank(next)
   claim @order == (old @order)[..at] + [old @order.size] + (old @order)[at..]
 
@@ -111,7 +111,7 @@ pub fn Chain.insert_before(edit self, next: Place) {
 
 // Moves a slot to just before `next`. If that's the slot itself, it stays where it is.
 pub fn Chain.move_before(edit self, slot: Slot, next: Place) {
-  proved require @has(slot) and @has(next)
+  require @has(slot) and @has(next)
   spec source = (old self).rank(slot)
   spec target = landing(source, (old self).rank(next))
   claim is_moved(old @order, @order, source, target)
@@ -149,7 +149,7 @@ spec fn rank_after_move(rank: Int, source: Int, target: Int) -> Int {
 // Takes a slot out of the order. The highest slot then takes its number, as in a List's
 // `swap_remove`, but keeps its own place in the order.
 pub fn Chain.swap_remove(edit self, slot: Slot) {
-  proved require @has(slot)
+  require @has(slot)
   spec at = (old self).rank(slot)
   claim @order.size == old @order.size - 1
   claim every rank, now in @order {

@@ -52,7 +52,7 @@ pub spec fn CursorTable.place(self, cursor: CursorId) -> Place {
 }
 
 pub fn CursorTable.place_of(self, cursor: CursorId) -> Place {
-  proved require @is_open(cursor)
+  require @is_open(cursor)
   claim result == @place(cursor)
 
   @groups[@group_of[cursor]].place
@@ -82,7 +82,7 @@ pub fn CursorTable.close(edit self, cursor: CursorId) {
 }
 
 pub fn CursorTable.move(edit self, cursor: CursorId, target: Place) {
-  proved require @is_open(cursor)
+  require @is_open(cursor)
   claim @is_open(cursor) and @place(cursor) == target and @differs_only_in(old self, cursor)
 
   @close(cursor)
@@ -124,7 +124,7 @@ pub spec fn CursorTable.differs_only_in(self, was: CursorTable, cursor: CursorId
 }
 
 fn CursorTable.join_group(edit self, cursor: CursorId, place: Place) {
-  proved require not @is_open(cursor) and cursor < @next_cursor
+  require not @is_open(cursor) and cursor < @next_cursor
   claim @is_open(cursor) and @place(cursor) == place and @differs_only_in(old self, cursor)
 
   id = @group_at.get(place) else @next_group

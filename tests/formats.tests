@@ -33,6 +33,8 @@ test "a document keeps its order from loading to saving" {
 
 test "a document that repeats a key is refused, since a value would be lost" {
   expect json.try_decode<OrderedMap<Text, Int>>(`{"a":1,"a":2}`) is none
+  expect json.try_decode<OrderedMap<Int, Int>>("[[7,1],[8,2]]") is not none
+  expect json.try_decode<OrderedMap<Int, Int>>("[[7,1],[7,2]]") is none
 }
 
 type Node = number(Int) | table(OrderedMap<Text, Node>)
