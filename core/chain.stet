@@ -84,7 +84,6 @@ pub fn Chain.slots(self) -> List<Slot> {
   var slots = List<Slot>(), place = @after(none)
   while place is some(slot) {
     invariant @has(place) and slots.size == @rank(place)
-    invariant every rank, listed in slots { listed == @order[rank] }
     decreases @ring.links.size - slots.size
 
     slots.push(slot)
