@@ -1,6 +1,6 @@
 // Compares the map with a plain list that's searched from the start.
 
-import ordered { Cursor, OrderedMap }
+import ordered { Cursor, Entry, OrderedMap, Refusal }
 import random
 
 // With so few keys, steps often name the same one.
@@ -27,6 +27,7 @@ type Action =
   | pop_last
   | retain
   | clear
+  | set
   | set_at
   | advance
   | retreat
@@ -35,6 +36,9 @@ type Action =
 
 // Each action uses only the fields that it needs.
 data Step { action: Action, key: Name, other: Name, cursor: Which }
+
+// What a call returned, or why it was refused.
+type Outcome = done | stepped(Bool) | value(Int?) | entry((Int, Int)?) | refused(Refusal)
 
 // A cursor is the key that it's on, or none at the end.
 type Model { rows: List<(Int, Int)>, cursors: List<Int?> }
@@ -45,70 +49,91 @@ fn Model.has(self, key: Int?) -> Bool { @index_of(key) < @rows.size }
 
 fn Model.key_of(self, index: Int) -> Int? { @rows.get(index).map(row => row.0) }
 
-fn Model.insert(edit self, index: Int, key: Int, value: Int) -> Bool {
-  if @has(key) { return false }
+fn Model.get(self, key: Int?) -> Int? { @rows.get(@index_of(key)).map(row => row.1) }
+
+fn Model.insert(edit self, index: Int, key: Int, value: Int) {
+  if @has(key) { fail Refusal.duplicate_key }
   @rows.insert(index, (key, value))
-  true
+}
+
+fn Model.put(edit self, key: Int, value: Int) -> ignorable Int? {
+  previous = @get(key)
+  if @has(key) { @rows[@index_of(key)].1 = value } else { @rows.push((key, value)) }
+  previous
 }
 
 fn Model.redirect(edit self, source: Int?, target: Int?) {
   @cursors = @cursors.map(key => if key == source { target } else { key })
 }
 
-fn Model.remove(edit self, key: Int?) {
-  if not @has(key) { return }
+fn Model.remove(edit self, key: Int?) -> ignorable (Int, Int)? {
+  if not @has(key) { return none }
   index = @index_of(key)
-  _ = @rows.remove(index)
+  row = @rows.remove(index)
   @redirect(key, @key_of(index))
+  row
 }
 
-// Returns false if the step should be refused.
-fn Model.apply(edit self, step: Step, value: Int) -> Bool {
+fn Model.apply(edit self, step: Step, value: Int) -> Outcome {
   Step { action, key, other, cursor } = step
   under = @cursors[cursor]
   match action {
-    :put => if not @insert(@rows.size, key, value) { @rows[@index_of(key)].1 = value }
-    :get_or_insert => _ = @insert(@rows.size, key, value)
-    :insert_before => return @has(other) and @insert(@index_of(other), key, value)
-    :insert_after => return @has(other) and @insert(@index_of(other) + 1, key, value)
-    :insert_at => return @insert(@index_of(under), key, value)
+    :put => return :value(@put(key, value))
+    :get_or_insert => {
+      if not @has(key) { @put(key, value) }
+      return :value(@get(key))
+    }
+    :insert_before | :insert_after => {
+      if not @has(other) { fail Refusal.missing_anchor }
+      @insert(@index_of(other) + Int(action is :insert_after), key, value)
+    }
+    :insert_at => @insert(@index_of(under), key, value)
     :rename => {
-      if not @has(key) or (other != key and @has(other)) { return false }
+      if not @has(key) { fail Refusal.missing_key }
+      if other != key and @has(other) { fail Refusal.duplicate_key }
       @rows[@index_of(key)].0 = other
       @redirect(key, other)
     }
     :move_before | :move_after => {
-      if not @has(key) or not @has(other) { return false }
-      if key == other { return true }
+      if not @has(other) { fail Refusal.missing_anchor }
+      if not @has(key) { fail Refusal.missing_key }
+      if key == other { return :done }
       row = @rows.remove(@index_of(key))
       @rows.insert(@index_of(other) + Int(action is :move_after), row)
     }
     :move_to_front | :move_to_back => {
-      if not @has(key) { return false }
+      if not @has(key) { fail Refusal.missing_key }
       row = @rows.remove(@index_of(key))
       @rows.insert(if action is :move_to_front { 0 } else { @rows.size }, row)
     }
-    :remove => @remove(key)
-    :remove_at => @remove(under)
-    :pop_first => @remove(@key_of(0))
-    :pop_last => @remove(@key_of(@rows.size - 1))
+    :remove => return :value(@remove(key).map(row => row.1))
+    :remove_at => return :entry(@remove(under))
+    :pop_first => return :entry(@remove(@key_of(0)))
+    :pop_last => return :entry(@remove(@key_of(@rows.size - 1)))
     :retain => for row in @rows.filter(row => row.1 % 3 == 0) { @remove(row.0) }
     :clear => self = Model { rows: [], cursors: List.filled(cursor_count, none) }
-    :set_at => if @has(under) { @rows[@index_of(under)].1 = value }
-    :advance => @cursors[cursor] = @key_of(@index_of(under) + 1)
-    :retreat => @cursors[cursor] = @key_of(max(@index_of(under) - 1, 0))
-    :seek => if @has(key) { @cursors[cursor] = key } else { return false }
+    :set => if @has(key) { @put(key, value) }
+    :set_at => if under is some(selected) { @put(selected, value) }
+    :advance => {
+      @cursors[cursor] = @key_of(@index_of(under) + 1)
+      return :stepped(@cursors[cursor] != under)
+    }
+    :retreat => {
+      @cursors[cursor] = @key_of(max(@index_of(under) - 1, 0))
+      return :stepped(@cursors[cursor] != under)
+    }
+    :seek => if @has(key) { @cursors[cursor] = key } else { fail Refusal.missing_key }
     :reopen => @cursors[cursor] = if @has(key) { key } else { @key_of(0) }
   }
 
-  true
+  :done
 }
 
-fn apply(edit map: OrderedMap<Int, Int>, edit cursor: Cursor, step: Step, value: Int) {
+fn apply(edit map: OrderedMap<Int, Int>, edit cursor: Cursor, step: Step, value: Int) -> Outcome {
   Step { action, key, other, .. } = step
   match action {
-    :put => map.put(key, value)
-    :get_or_insert => _ = map.get_or_insert(key, value)
+    :put => return :value(map.put(key, value))
+    :get_or_insert => return :value(map.get_or_insert(key, value))
     :insert_before => map.insert_before(other, key, value)
     :insert_after => map.insert_after(other, key, value)
     :insert_at => map.insert_at(cursor, key, value)
@@ -117,38 +142,48 @@ fn apply(edit map: OrderedMap<Int, Int>, edit cursor: Cursor, step: Step, value:
     :move_after => map.move_after(other, key)
     :move_to_front => map.move_to_front(key)
     :move_to_back => map.move_to_back(key)
-    :remove => map.remove(key)
-    :remove_at => map.remove_at(cursor)
-    :pop_first => map.pop_first()
-    :pop_last => map.pop_last()
+    :remove => return :value(map.remove(key))
+    :remove_at => return :entry(map.remove_at(cursor))
+    :pop_first => return :entry(map.pop_first())
+    :pop_last => return :entry(map.pop_last())
     :retain => map.retain((_, stored) => stored % 3 != 0)
     :clear => map.clear()
+    :set => if edit map.get(key) is some(stored) { stored = value }
     :set_at => if edit map.value_at(cursor) is some(stored) { stored = value }
-    :advance => map.advance(cursor)
-    :retreat => map.retreat(cursor)
+    :advance => return :stepped(map.advance(cursor))
+    :retreat => return :stepped(map.retreat(cursor))
     :seek => map.seek(cursor, key)
     :reopen => {
       map.close(cursor)
       cursor = map.cursor_at(key) else map.cursor_at_start()
     }
   }
+
+  :done
 }
+
+fn row_of(entry: Entry<Int, Int>) -> (Int, Int) { (entry.key, entry.value) }
 
 fn expect_agreement(steps: [Step]) {
   var map = OrderedMap<Int, Int>.new()
   var cursors = List.filled_by(cursor_count, _ => map.cursor_at_end())
   var model = Model { rows: [], cursors: List.filled(cursor_count, none) }
   for value, step in steps {
-    var is_accepted = true
-    apply(edit map, edit cursors[step.cursor], step, value) catch _ { is_accepted = false }
-    expect is_accepted == model.apply(step, value)
+    outcome = apply(edit map, edit cursors[step.cursor], step, value) catch why { :refused(why) }
+    expected = model.apply(step, value) catch why { :refused(why) }
+    expect outcome == expected
     expect map.pairs() == model.rows and map.size() == model.rows.size
-    expect map.iter().map(entry => (Int(entry.key), Int(entry.value))) == model.rows
-    expect map.iter_reversed().map(entry => (Int(entry.key), Int(entry.value)))
-      == model.rows.reversed()
+    expect map.iter().map(entry => row_of(entry)) == model.rows
+    expect map.iter_reversed().map(entry => row_of(entry)) == model.rows.reversed()
+    expect map.first().map(row_of) == model.rows.first()
+    expect map.last().map(row_of) == model.rows.last()
     expect cursors.map(cursor => map.key_at(cursor)) == model.cursors
+    for which, cursor in cursors {
+      expect map.value_at(cursor) == model.get(model.cursors[which])
+    }
+
     for key in 0..key_count {
-      expect map.get(key) == model.rows.get(model.index_of(key)).map(row => row.1)
+      expect map.get(key) == model.get(key) and map.has(key) == model.has(key)
     }
   }
 }
