@@ -31,11 +31,52 @@ test "union_with settles each shared key, or fails" {
   }
 }
 
+// By the time it reaches c, the union has added x and changed a.
+fn sum_unless_c(key: Text, left: Int, right: Int) -> Int {
+  if key == "c" { fail Conflict { key } }
+  left + right
+}
+
+fn merge_into(edit map: OrderedMap<Text, Int>) {
+  map = map.union_with(letters("xacy"), sum_unless_c)
+}
+
+test "when union_with fails, the caller's map and cursors are as they were" {
+  var map = letters("abc")
+  (middle, end) = (try map.cursor_at("b"), map.cursor_at_end())
+  map = map.union_with(letters("xacy"), sum_unless_c) catch _ { map }
+  expect merge_into(edit map) fails Conflict { key: "c" }
+  expect map == letters("abc") and map.key_at(middle) == "b" and map.key_at(end) is none
+}
+
+test "union_with asks about each shared key once, in the right map's order" {
+  var asked = ""
+  _ = letters("abcd").union_with(letters("dxba"), (key, left, _) => {
+    asked.add(key)
+    left
+  })
+
+  expect asked == "dba"
+}
+
 test "the left map's cursors work in the result" {
   var map = letters("abc")
   cursor = try map.cursor_at("b")
   expect map.union(letters("xb")).key_at(cursor) == "b"
+  expect map.union_with(letters("xb"), (_, _, right) => right).key_at(cursor) == "b"
   expect map.difference(letters("xb")).key_at(cursor) == "c"
+  expect map.intersection(letters("cba")).key_at(cursor) == "b"
+  expect map.intersection(letters("ca")).key_at(cursor) == "c"
+  expect map.intersection(letters("a")).key_at(cursor) is none
+}
+
+test "the right map's cursors aren't in the result" {
+  var right = letters("ab")
+  cursor = right.cursor_at_start()
+  left = letters("bc")
+  expect not left.union(right).is_open(cursor)
+  expect not left.union_with(right, (_, kept, _) => kept).is_open(cursor)
+  expect not left.intersection(right).is_open(cursor) and not left.difference(right).is_open(cursor)
 }
 
 type Name = Int where 0 <= it < 8

@@ -33,9 +33,24 @@ type Action =
   | retreat
   | seek
   | reopen
+  | put_all
+  | union
+  | union_with
+  | intersection
+  | difference
 
-// Each action uses only the fields that it needs.
-data Step { action: Action, key: Name, other: Name, cursor: Which }
+// Each action uses only the fields that it needs. `right` has the keys of a map to combine with.
+data Step { action: Action, key: Name, other: Name, cursor: Which, right: List<Name> }
+
+// The entries of the map to combine with, in order.
+fn right_rows(step: Step, value: Int) -> List<(Int, Int)> {
+  var keys = List<Int>()
+  for key in step.right { keys.push_unique(key) }
+  keys.map(key => (key, value * key))
+}
+
+// Swapping any two arguments changes the answer.
+fn blend(key: Int, left: Int, right: Int) -> Int { (key + 3 * left + 5 * right) % 10_007 }
 
 // What a call returned, or why it was refused.
 type Outcome = done | stepped(Bool) | value(Int?) | entry((Int, Int)?) | refused(Refusal)
@@ -75,7 +90,7 @@ fn Model.remove(edit self, key: Int?) -> ignorable (Int, Int)? {
 }
 
 fn Model.apply(edit self, step: Step, value: Int) -> Outcome {
-  Step { action, key, other, cursor } = step
+  Step { action, key, other, cursor, right } = step
   under = @cursors[cursor]
   match action {
     :put => return :value(@put(key, value))
@@ -124,9 +139,26 @@ fn Model.apply(edit self, step: Step, value: Int) -> Outcome {
     }
     :seek => if @has(key) { @cursors[cursor] = key } else { fail Refusal.missing_key }
     :reopen => @cursors[cursor] = if @has(key) { key } else { @key_of(0) }
+    :put_all | :union => for (name, theirs) in right_rows(step, value) { @put(name, theirs) }
+    :union_with => for (name, theirs) in right_rows(step, value) {
+      @put(name, if @get(name) is some(ours) { blend(name, ours, theirs) } else { theirs })
+    }
+    :intersection => for row in @rows.filter(row => not right.has(row.0)) { @remove(row.0) }
+    :difference => for name in right { @remove(name) }
   }
 
   :done
+}
+
+// It's built back to front, so that its order isn't the one it's stored in, and it has cursors of
+// its own.
+fn right_map(step: Step, value: Int) -> OrderedMap<Int, Int> {
+  var map = OrderedMap<Int, Int>.new()
+  for (key, stored) in right_rows(step, value).reversed() {
+    map.insert_at(map.cursor_at_start(), key, stored) catch _ { panic("the keys are distinct") }
+  }
+
+  map
 }
 
 fn apply(edit map: OrderedMap<Int, Int>, edit cursor: Cursor, step: Step, value: Int) -> Outcome {
@@ -157,6 +189,11 @@ fn apply(edit map: OrderedMap<Int, Int>, edit cursor: Cursor, step: Step, value:
       map.close(cursor)
       cursor = map.cursor_at(key) else map.cursor_at_start()
     }
+    :put_all => map.put_all(right_map(step, value))
+    :union => map = map.union(right_map(step, value))
+    :union_with => map = map.union_with(right_map(step, value), blend)
+    :intersection => map = map.intersection(right_map(step, value))
+    :difference => map = map.difference(right_map(step, value))
   }
 
   :done
@@ -198,5 +235,6 @@ test "it still agrees over a long run" {
     key: rng.below(key_count),
     other: rng.below(key_count),
     cursor: rng.below(cursor_count),
+    right: List.filled_by(rng.below(key_count + 1), _ => rng.below(key_count)),
   }))
 }
