@@ -1,6 +1,6 @@
-// Compares the map with a plain list that's searched from the start.
+// Compares the map and the set with a plain list that's searched from the start.
 
-import ordered { Cursor, Entry, OrderedMap, Refusal }
+import ordered { Cursor, Entry, OrderedMap, OrderedSet, Refusal }
 import random
 
 // With so few keys, steps often name the same one.
@@ -125,7 +125,7 @@ fn Model.apply(edit self, step: Step, value: Int) -> Outcome {
     :remove_at => return :entry(@remove(under))
     :pop_first => return :entry(@remove(@key_of(0)))
     :pop_last => return :entry(@remove(@key_of(@rows.size - 1)))
-    :retain => for row in @rows.filter(row => row.1 % 3 == 0) { @remove(row.0) }
+    :retain => for row in @rows.filter(row => (row.0 + row.1) % 3 == other % 3) { @remove(row.0) }
     :clear => self = Model { rows: [], cursors: List.filled(cursor_count, none) }
     :set => if @has(key) { @put(key, value) }
     :set_at => if under is some(selected) { @put(selected, value) }
@@ -161,7 +161,12 @@ fn right_map(step: Step, value: Int) -> OrderedMap<Int, Int> {
   map
 }
 
-fn apply(edit map: OrderedMap<Int, Int>, edit cursor: Cursor, step: Step, value: Int) -> Outcome {
+fn apply_to_map(
+  edit map: OrderedMap<Int, Int>,
+  edit cursor: Cursor,
+  step: Step,
+  value: Int,
+) -> Outcome {
   Step { action, key, other, .. } = step
   match action {
     :put => return :value(map.put(key, value))
@@ -178,7 +183,7 @@ fn apply(edit map: OrderedMap<Int, Int>, edit cursor: Cursor, step: Step, value:
     :remove_at => return :entry(map.remove_at(cursor))
     :pop_first => return :entry(map.pop_first())
     :pop_last => return :entry(map.pop_last())
-    :retain => map.retain((_, stored) => stored % 3 != 0)
+    :retain => map.retain((name, stored) => (name + stored) % 3 != other % 3)
     :clear => map.clear()
     :set => if edit map.get(key) is some(stored) { stored = value }
     :set_at => if edit map.value_at(cursor) is some(stored) { stored = value }
@@ -201,12 +206,15 @@ fn apply(edit map: OrderedMap<Int, Int>, edit cursor: Cursor, step: Step, value:
 
 fn row_of(entry: Entry<Int, Int>) -> (Int, Int) { (entry.key, entry.value) }
 
-fn expect_agreement(steps: [Step]) {
+fn expect_map_agrees(steps: [Step]) {
   var map = OrderedMap<Int, Int>.new()
   var cursors = List.filled_by(cursor_count, _ => map.cursor_at_end())
   var model = Model { rows: [], cursors: List.filled(cursor_count, none) }
   for value, step in steps {
-    outcome = apply(edit map, edit cursors[step.cursor], step, value) catch why { :refused(why) }
+    outcome = apply_to_map(edit map, edit cursors[step.cursor], step, value) catch why {
+      :refused(why)
+    }
+
     expected = model.apply(step, value) catch why { :refused(why) }
     expect outcome == expected
     expect map.pairs() == model.rows and map.size() == model.rows.size
@@ -225,16 +233,77 @@ fn expect_agreement(steps: [Step]) {
   }
 }
 
-test "the map agrees with a plain list" (steps: List<Step>) { expect_agreement(steps) }
+// The set answers as a map would whose values were all 0.
+fn apply_to_set(edit set: OrderedSet<Int>, edit cursor: Cursor, step: Step) -> Outcome {
+  Step { action, key, other, right, .. } = step
+  match action {
+    :put => return :value(if set.add(key) { none } else { 0 })
+    :insert_before => set.insert_before(other, key)
+    :insert_after => set.insert_after(other, key)
+    :insert_at => set.insert_at(cursor, key)
+    :rename => set.rename(key, other)
+    :move_before => set.move_before(other, key)
+    :move_after => set.move_after(other, key)
+    :move_to_front => set.move_to_front(key)
+    :move_to_back => set.move_to_back(key)
+    :remove => return :value(if set.remove(key) { 0 } else { none })
+    :remove_at => return :entry(set.remove_at(cursor).map(name => (name, 0)))
+    :pop_first => return :entry(set.pop_first().map(name => (name, 0)))
+    :pop_last => return :entry(set.pop_last().map(name => (name, 0)))
+    :retain => set.retain(name => name % 3 != other % 3)
+    :clear => set.clear()
+    :advance => return :stepped(set.advance(cursor))
+    :retreat => return :stepped(set.retreat(cursor))
+    :seek => set.seek(cursor, key)
+    :reopen => {
+      set.close(cursor)
+      expect not set.is_open(cursor)
+      cursor = set.cursor_at(key) else set.cursor_at_start()
+    }
+    :put_all => set.add_all(set_of(right))
+    :union => set = set.union(set_of(right))
+    :intersection => set = set.intersection(set_of(right))
+    :difference => set = set.difference(set_of(right))
+    :get_or_insert | :set | :set_at | :union_with => panic("a set has no values")
+  }
+
+  :done
+}
+
+fn set_of(names: [Name]) -> OrderedSet<Int> { OrderedSet.of(names.map(name => Int(name))) }
+
+fn expect_set_agrees(steps: [Step]) {
+  var set = OrderedSet<Int>.new()
+  var cursors = List.filled_by(cursor_count, _ => set.cursor_at_end())
+  var model = Model { rows: [], cursors: List.filled(cursor_count, none) }
+  for step in steps {
+    if step.action is :get_or_insert | :set | :set_at | :union_with { continue }
+    outcome = apply_to_set(edit set, edit cursors[step.cursor], step) catch why { :refused(why) }
+    expected = model.apply(step, 0) catch why { :refused(why) }
+    expect outcome == expected
+    keys = model.rows.map(row => row.0)
+    expect set.keys() == keys and set.size() == keys.size and set.is_empty() == keys.is_empty()
+    expect set.iter().map(key => Int(key)) == keys
+    expect set.iter_reversed().map(key => Int(key)) == keys.reversed()
+    expect set.first() == keys.first() and set.last() == keys.last()
+    expect cursors.map(cursor => set.key_at(cursor)) == model.cursors
+    for key in 0..key_count { expect set.has(key) == model.has(key) }
+  }
+}
 
 // Generated lists are short, and their maps are nearly empty. This keeps a map well filled.
-test "it still agrees over a long run" {
-  var rng = random.new(each(1, 2, 3, 4))
-  expect_agreement(List.filled_by(3000, _ => Step {
+fn long_run(seed: Int) -> List<Step> {
+  var rng = random.new(seed)
+  List.filled_by(3000, _ => Step {
     action: if rng.below(4) == 0 { :put } else { Action.all[rng.below(Action.all.size)] },
     key: rng.below(key_count),
     other: rng.below(key_count),
     cursor: rng.below(cursor_count),
     right: List.filled_by(rng.below(key_count + 1), _ => rng.below(key_count)),
-  }))
+  })
 }
+
+test "the map agrees with a plain list" (steps: List<Step>) { expect_map_agrees(steps) }
+test "the map still agrees over a long run" { expect_map_agrees(long_run(each(1, 2, 3, 4))) }
+test "the set agrees with a plain list" (steps: List<Step>) { expect_set_agrees(steps) }
+test "the set still agrees over a long run" { expect_set_agrees(long_run(each(1, 2, 3, 4))) }

@@ -29,6 +29,26 @@ test "a set's keys can be placed and renamed" {
   expect set.keys() == [3, 9, 1, 2]
 }
 
+test "a set's refusal says why, and changes nothing" {
+  var set = OrderedSet.of([1, 2])
+  cursor = try set.cursor_at(2)
+  expect set.insert_before(8, each(1, 9)) fails :missing_anchor
+  expect set.insert_after(8, each(1, 9)) fails :missing_anchor
+  expect set.insert_before(1, 2) fails :duplicate_key
+  expect set.insert_after(2, 1) fails :duplicate_key
+  expect set.insert_at(cursor, 1) fails :duplicate_key
+  expect set.move_before(8, each(1, 9)) fails :missing_anchor
+  expect set.move_after(8, each(1, 9)) fails :missing_anchor
+  expect set.move_before(1, 9) fails :missing_key
+  expect set.move_after(1, 9) fails :missing_key
+  expect set.move_to_front(9) fails :missing_key
+  expect set.move_to_back(9) fails :missing_key
+  expect set.rename(9, each(1, 8, 9)) fails :missing_key
+  expect set.rename(1, 2) fails :duplicate_key
+  expect set.seek(cursor, 9) fails :missing_key
+  expect set.keys() == [1, 2] and set.key_at(cursor) == 2
+}
+
 test "a set can be trimmed and emptied" {
   var set = OrderedSet.of([6, 5, 4, 3, 2, 1])
   expect set.pop_first() == 6 and set.pop_last() == 1
