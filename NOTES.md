@@ -10,6 +10,10 @@
 - **Does a cursor follow an entry that is moved?** Yes. Its "place" is its entry, and not a position.
 - **What if an insert beside a key, or a rename, names a key that's taken?** It's refused, since going
   ahead would lose a value or move an entry.
+- **What does an undo do to a cursor that was opened after the snapshot?** `restore` closes it, and no
+  later cursor is taken for it. Putting the snapshot back with `=` can still give a new cursor the old
+  one's identity, since the map is then the very value that it was. Only random ids would stop that,
+  and every importer would have to grant the package `Random`. Is that worth it?
 
 ## Rules that must always hold
 1. My entries stay in the order I put them in. An insert, a move or a removal affects only the entry
@@ -20,6 +24,7 @@
    with the next surviving one.
 5. A union keeps the left map's order, and then adds the right map's new keys in their own order.
 6. An edit that is refused changes nothing.
+7. A new cursor is never taken for an earlier one, even after `restore`.
 
 ## Other rules
 - Moving an entry beside itself, or renaming a key to itself, succeeds and changes nothing.

@@ -40,6 +40,7 @@ fn main() {
 | Move | `move_before(anchor, key)`, `move_after(anchor, key)`, `move_to_front(key)`, `move_to_back(key)` |
 | Rename in place | `rename(key, new_key)` |
 | Remove | `remove(key)`, `pop_first()`, `pop_last()`, `retain(keep)`, `clear()` |
+| Undo | `restore(snapshot)`, where the snapshot is an earlier `copy map` |
 | Combine | `union(other)`, `union_with(other, combine)`, `intersection(other)`, `difference(other)`, `put_all(other)` |
 
 - **The anchor always comes first,** so `move_before("a", "b")` reads "before a, put b".
@@ -73,6 +74,9 @@ A `Cursor` is a small plain value that you can store anywhere. It's on an entry,
   a closed one panics.
 - Copying a `Cursor` gives another handle to the same cursor. Copying a map copies its open cursors,
   so a snapshot for undo keeps the selection.
+- **Put a snapshot back with `map.restore(snapshot)`, and not with `=`.** Both close the cursors that were
+  opened since the snapshot. But after `=` the map has forgotten them, and a new cursor can be equal to
+  one of them, which then seems open again. The same goes for assigning a record that holds the map.
 - Nothing ties a cursor to its map. With another map, it panics or names one of that map's cursors.
 
 ## Costs

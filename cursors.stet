@@ -7,7 +7,8 @@ part of ordered
 // A cursor at the end stays there.
 //
 // It borrows nothing, so it can be stored anywhere, and a copy is a handle to the same cursor. Use
-// it only with the map that opened it, or with a copy of that map made while it was open.
+// it only with the map that opened it, or with a copy of that map made while it was open. To go
+// back to such a copy, call `restore`.
 pub type Cursor { id: CursorId }
 
 Cursor is Equal
@@ -127,6 +128,9 @@ fn OrderedMap.open_cursor(edit self, place: Place) -> Cursor {
   Cursor { id: @cursors.open(place) }
 }
 
+// For claims: whether a cursor has been handed out, even if it has since been closed.
+pub spec fn OrderedMap.has_issued(self, cursor: Cursor) -> Bool { cursor.id < @cursors.next_cursor }
+
 // For claims: how many entries come before a cursor.
 pub spec fn OrderedMap.cursor_rank(self, cursor: Cursor) -> Int {
   @chain.rank(@cursors.place(cursor.id))
@@ -168,6 +172,8 @@ pub spec fn OrderedMap.differs_only_in(self, was: OrderedMap<K, V>, cursor: Curs
 // For claims: whether this map is `was` with a new cursor, which has `rank` entries before it.
 pub spec fn OrderedMap.has_opened(self, was: OrderedMap<K, V>, cursor: Cursor, rank: Int) -> Bool {
   not was.is_open(cursor)
+    and not was.has_issued(cursor)
+    and @has_issued(cursor)
     and @is_open(cursor)
     and @cursor_rank(cursor) == rank
     and @differs_only_in(was, cursor)

@@ -18,6 +18,11 @@ pub type OrderedMap<K: Key, V> {
     0 <= slot < @slot_keys.size and @slot_keys.key_at(slot) == @order[rank]
   }
   claim every id: CursorId { @chain.has(@cursors.place(id)) }
+  // No call makes the map forget a cursor that it has handed out. Stet can't claim that of the
+  // three that lend a value.
+  claim every pub method except [get, get_or_insert, value_at] {
+    @cursors.next_cursor >= (old @cursors).next_cursor
+  }
 
 // For claims: a key's index in `order`, or the map's size if it's missing.
 pub spec fn OrderedMap.rank(self, key: K) -> Int {
@@ -165,6 +170,20 @@ pub fn OrderedMap.clear(edit self) {
   }
 
   self = OrderedMap { ..OrderedMap<K, V>.new(), cursors }
+}
+
+// Puts back a copy that was made of this map, as an undo or a redo does. The entries and cursors
+// are then the snapshot's, so a cursor that was opened since is closed.
+//
+// Use this and not `=`, which would also make the map forget which cursors it has handed out, so
+// that a new one could be taken for an old one.
+pub fn OrderedMap.restore(edit self, take snapshot: OrderedMap<K, V>) {
+  claim @order == (old snapshot).order and @keeps_cursors(old snapshot)
+  claim every key: K { identical(@get(key), (old snapshot).get(key)) }
+
+  used = @cursors.next_cursor
+  self = snapshot
+  @cursors.skip_ids_below(used)
 }
 
 // For claims: whether `key`'s entry was removed from `was` and returned, or with no key, nothing

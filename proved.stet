@@ -77,6 +77,16 @@ pub fn cursor_finds_the_survivor(
   document.key_at(cursor)
 }
 
+// A cursor that's opened after an undo is never taken for one from before it.
+pub fn undo_revives_no_cursor(edit document: Document, snapshot: Document) -> Bool {
+  claim result
+
+  earlier = document.cursor_at_end()
+  document.restore(snapshot)
+  later = document.cursor_at_start()
+  later != earlier and document.is_open(earlier) == snapshot.is_open(earlier)
+}
+
 // A union loses no key, invents none, and moves none of the left map's.
 pub fn union_spares_the_left(left: Document, right: Document) -> Document {
   claim every key: Text { result.has(key) == (left.has(key) or right.has(key)) }

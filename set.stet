@@ -38,6 +38,8 @@ pub fn OrderedSet.retain<K: Key + Copy, E>(edit self, keep: fn(K) -> Bool fails 
 
 pub fn OrderedSet.clear(edit self) { @map.clear() }
 
+pub fn OrderedSet.restore(edit self, take snapshot: OrderedSet<K>) { @map.restore(snapshot.map) }
+
 // Walking.
 
 // An iterator over a set's keys. It borrows the set, so the set can't change while it's in use.

@@ -15,7 +15,7 @@ pub type CursorTable {
   group_of: Map<CursorId, GroupId> = Map(),
   group_at: Map<Place, GroupId> = Map(),
   groups: Map<GroupId, Group> = Map(),
-  next_cursor: CursorId = 0,
+  pub readonly next_cursor: CursorId = 0,
   next_group: GroupId = 0,
 }
   claim every cursor: CursorId {
@@ -61,11 +61,17 @@ pub fn CursorTable.place_of(self, cursor: CursorId) -> Place {
 pub fn CursorTable.open(edit self, place: Place) -> CursorId {
   claim not (old self).is_open(result) and @is_open(result) and @place(result) == place
   claim @differs_only_in(old self, result)
+  claim old @next_cursor <= result < @next_cursor
 
   cursor = @next_cursor
   @next_cursor += 1
   @join_group(cursor, place)
   cursor
+}
+
+// Makes sure that no later cursor gets an id below `limit`.
+pub fn CursorTable.skip_ids_below(edit self, limit: CursorId) {
+  @next_cursor = max(@next_cursor, limit)
 }
 
 pub fn CursorTable.close(edit self, cursor: CursorId) {
