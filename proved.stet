@@ -1,11 +1,13 @@
 // Laws about the harm that an edit must never do. This file is only here for its proofs.
 //
 // A generic function is proved for the types that it's called with, and the set's calls have no
-// values to get wrong. So every method that has a claim about values must be called here too.
+// values to get wrong. So every public method must be called here too, on a Document that's named
+// `document` or on Tags that are named `tags`. test/proved_for_text.sh checks that.
 
-import ./ordered { Cursor, OrderedMap }
+import ./ordered { Cursor, OrderedMap, OrderedSet }
 
 pub type Document = OrderedMap<Text, Text>
+pub type Tags = OrderedSet<Text>
 
 pub type Edit =
   | put
@@ -97,13 +99,22 @@ pub fn union_spares_the_left(left: Document, right: Document) -> Document {
   left.union(right)
 }
 
-// Calls the methods that no law above does.
-pub fn call_the_rest(key: Text, value: Text) {
-  var document = Document.new()
+// Calls the map's methods that no law above does.
+pub fn call_the_rest(other: Document, key: Text, value: Text) {
+  var document = Document.of_pairs([(key, value)])
+  _ = (Document.new(), document.size(), document.is_empty(), document.has(key), document.get(key))
+  _ = (document.first(), document.last(), document.iter().count(), document.iter_reversed().count())
+  _ = (document.keys(), document.values(), document.pairs())
+  _ = (document.union(other), document.intersection(other), document.difference(other))
+  _ = document.union_with(other, (_, kept, _) => kept)
+  _ = document.get_or_insert(key, value)
+  document.put_all(other)
+  document.retain((_, stored) => stored != value)
+
   cursor = document.cursor_at_end()
   document.insert_at(cursor, key, value)
-  _ = (document.keys(), document.values(), document.pairs(), document.cursor_at_start())
   document.seek(cursor, key)
+  _ = document.value_at(cursor)
   document.advance(cursor)
   document.retreat(cursor)
   document.remove_at(cursor)
@@ -111,4 +122,36 @@ pub fn call_the_rest(key: Text, value: Text) {
   document.pop_first()
   document.pop_last()
   document.clear()
+}
+
+// Calls the set's methods.
+pub fn call_the_set(other: Tags, key: Text, anchor: Text) {
+  var tags = Tags.of([anchor])
+  _ = (Tags.new(), tags.size(), tags.is_empty(), tags.has(key), tags.keys())
+  _ = (tags.first(), tags.last(), tags.iter().count(), tags.iter_reversed().count())
+  _ = (tags.union(other), tags.intersection(other), tags.difference(other))
+  tags.insert_before(anchor, key)
+  tags.move_before(anchor, key)
+  tags.move_after(anchor, key)
+  tags.move_to_front(key)
+  tags.move_to_back(key)
+  tags.remove(key)
+  tags.insert_after(anchor, key)
+  tags.retain(tag => tag != key)
+  tags.rename(anchor, key)
+
+  cursor = tags.cursor_at(key) else tags.cursor_at_end()
+  tags.insert_at(cursor, anchor)
+  tags.seek(cursor, anchor)
+  tags.advance(cursor)
+  tags.retreat(cursor)
+  _ = (tags.is_open(cursor), tags.key_at(cursor), tags.cursor_at_start())
+  tags.remove_at(cursor)
+  tags.close(cursor)
+  tags.add(key)
+  tags.add_all(other)
+  tags.pop_first()
+  tags.pop_last()
+  tags.clear()
+  tags.restore(other)
 }
