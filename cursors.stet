@@ -93,7 +93,7 @@ pub fn OrderedMap.retreat(edit self, cursor: Cursor) -> ignorable Bool {
 // Puts a cursor on `key`'s entry. It fails if the key is missing.
 pub fn OrderedMap.seek(edit self, cursor: Cursor, key: K) fails Refusal {
   require @is_open(cursor)
-  claim succeeds == (old self).has(key)
+  claim if (old self).has(key) { succeeds } else { fails :missing_key }
   claim if succeeds { @key_under(cursor) == key } else { identical(self, old self) }
   claim @is_open(cursor) and @differs_only_in(old self, cursor)
 
@@ -106,7 +106,7 @@ pub fn OrderedMap.seek(edit self, cursor: Cursor, key: K) fails Refusal {
 pub fn OrderedMap.insert_at(edit self, cursor: Cursor, take key: K, take value: V) fails Refusal {
   require @is_open(cursor)
   spec was = old self
-  claim fails == was.has(old key)
+  claim if was.has(old key) { fails :duplicate_key } else { succeeds }
   claim if succeeds { @is_with(was, was.cursor_rank(cursor), old key, old value) }
   claim if fails { identical(self, was) }
 

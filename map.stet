@@ -103,6 +103,10 @@ pub fn OrderedMap.get_or_insert(edit self, take key: K, take value: V) -> edit V
 pub fn OrderedMap.rename(edit self, key: K, take new_key: K) fails Refusal {
   spec was = old self
   claim succeeds == (was.has(key) and (key == old new_key or not was.has(old new_key)))
+  claim if fails {
+    if was.has(key) { fails :duplicate_key } else { fails :missing_key }
+  }
+
   claim if fails { identical(self, was) }
   claim if succeeds { @order == was.order.with_item_at(was.rank(key), old new_key) }
   claim if succeeds { @rank(old new_key) == was.rank(key) }

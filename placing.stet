@@ -7,6 +7,10 @@ part of ordered
 pub fn OrderedMap.insert_before(edit self, anchor: K, take key: K, take value: V) fails Refusal {
   spec was = old self
   claim succeeds == (was.has(anchor) and not was.has(old key))
+  claim if fails {
+    if was.has(anchor) { fails :duplicate_key } else { fails :missing_anchor }
+  }
+
   claim if succeeds { @is_with(was, was.rank(anchor), old key, old value) }
   claim if fails { identical(self, was) }
 
@@ -17,6 +21,10 @@ pub fn OrderedMap.insert_before(edit self, anchor: K, take key: K, take value: V
 pub fn OrderedMap.insert_after(edit self, anchor: K, take key: K, take value: V) fails Refusal {
   spec was = old self
   claim succeeds == (was.has(anchor) and not was.has(old key))
+  claim if fails {
+    if was.has(anchor) { fails :duplicate_key } else { fails :missing_anchor }
+  }
+
   claim if succeeds { @is_with(was, was.rank(anchor) + 1, old key, old value) }
   claim if fails { identical(self, was) }
 
@@ -28,6 +36,10 @@ pub fn OrderedMap.insert_after(edit self, anchor: K, take key: K, take value: V)
 pub fn OrderedMap.move_before(edit self, anchor: K, key: K) fails Refusal {
   spec was = old self
   claim succeeds == (was.has(anchor) and was.has(key))
+  claim if fails {
+    if was.has(anchor) { fails :missing_key } else { fails :missing_anchor }
+  }
+
   claim if succeeds { @has_moved(was, key, was.rank(anchor)) } else { identical(self, was) }
   claim if succeeds and key != anchor { @rank(key) == @rank(anchor) - 1 }
 
@@ -39,6 +51,10 @@ pub fn OrderedMap.move_before(edit self, anchor: K, key: K) fails Refusal {
 pub fn OrderedMap.move_after(edit self, anchor: K, key: K) fails Refusal {
   spec was = old self
   claim succeeds == (was.has(anchor) and was.has(key))
+  claim if fails {
+    if was.has(anchor) { fails :missing_key } else { fails :missing_anchor }
+  }
+
   claim if succeeds { @has_moved(was, key, was.rank(anchor) + 1) } else { identical(self, was) }
   claim if succeeds and key != anchor { @rank(key) == @rank(anchor) + 1 }
 
@@ -49,7 +65,7 @@ pub fn OrderedMap.move_after(edit self, anchor: K, key: K) fails Refusal {
 // Makes `key`'s entry the first. It fails if the key is missing.
 pub fn OrderedMap.move_to_front(edit self, key: K) fails Refusal {
   spec was = old self
-  claim succeeds == was.has(key)
+  claim if was.has(key) { succeeds } else { fails :missing_key }
   claim if succeeds { @has_moved(was, key, 0) } else { identical(self, was) }
   claim if succeeds { @rank(key) == 0 }
 
@@ -59,7 +75,7 @@ pub fn OrderedMap.move_to_front(edit self, key: K) fails Refusal {
 // Makes `key`'s entry the last. It fails if the key is missing.
 pub fn OrderedMap.move_to_back(edit self, key: K) fails Refusal {
   spec was = old self
-  claim succeeds == was.has(key)
+  claim if was.has(key) { succeeds } else { fails :missing_key }
   claim if succeeds { @has_moved(was, key, was.size()) } else { identical(self, was) }
   claim if succeeds { @rank(key) == @size() - 1 }
 
@@ -87,7 +103,7 @@ fn OrderedMap.insert_entry(edit self, take key: K, take value: V, next: Place) {
 fn OrderedMap.move_entry(edit self, key: K, next: Place) {
   require @chain.has(next)
   spec was = old self
-  claim succeeds == was.has(key)
+  claim if was.has(key) { succeeds } else { fails Refusal.missing_key }
   claim if succeeds { @has_moved(was, key, was.chain.rank(next)) } else { identical(self, was) }
 
   slot = @slot_of(key) else fail Refusal.missing_key
