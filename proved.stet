@@ -99,11 +99,47 @@ pub fn union_spares_the_left(left: Document, right: Document) -> Document {
   left.union(right)
 }
 
+// A walk meets every entry once, in order, with the value that its key finds.
+pub fn walk_forward(document: Document) -> List<(Text, Text)> {
+  claim result.map(pair => pair.0) == document.order
+  claim every pair in result { document.get(pair.0) == pair.1 }
+
+  var pairs = List<(Text, Text)>()
+  for entry in document.iter() {
+    invariant identical(_rest.source, document) and not _rest.is_reversed
+    invariant _rest.rank() == pairs.size
+    invariant pairs.map(pair => pair.0) == document.order[..pairs.size]
+    invariant every pair in pairs { document.get(pair.0) == pair.1 }
+
+    pairs.push((entry.key, entry.value))
+  }
+
+  pairs
+}
+
+// A reversed walk meets the same entries, from last to first.
+pub fn walk_backward(document: Document) -> List<(Text, Text)> {
+  claim result.map(pair => pair.0) == document.order.reversed()
+  claim every pair in result { document.get(pair.0) == pair.1 }
+
+  var pairs = List<(Text, Text)>()
+  for entry in document.iter_reversed() {
+    invariant identical(_rest.source, document) and _rest.is_reversed
+    invariant _rest.rank() == document.size() - 1 - pairs.size
+    invariant pairs.map(pair => pair.0) == document.order.reversed()[..pairs.size]
+    invariant every pair in pairs { document.get(pair.0) == pair.1 }
+
+    pairs.push((entry.key, entry.value))
+  }
+
+  pairs
+}
+
 // Calls the map's methods that no law above does.
 pub fn call_the_rest(other: Document, key: Text, value: Text) {
   var document = Document.of_pairs([(key, value)])
   _ = (Document.new(), document.size(), document.is_empty(), document.has(key), document.get(key))
-  _ = (document.first(), document.last(), document.iter().count(), document.iter_reversed().count())
+  _ = (document.first(), document.last())
   _ = (document.keys(), document.values(), document.pairs())
   _ = (document.union(other), document.intersection(other), document.difference(other))
   _ = document.union_with(other, (_, kept, _) => kept)
