@@ -61,6 +61,65 @@ spec fn spares_all_but(was: Document, now: Document, edited: Text) -> Bool {
     }
 }
 
+// The other claims are worded with these lookups, so they're tied to the order here.
+pub proof fn lookups_agree_with_the_order(document: Document, key: Text) {
+  claim document.has(key) == document.order.has(key)
+  claim document.has(key) == (document.get(key) is not none)
+  claim document.size() == document.order.size and document.is_empty() == document.order.is_empty()
+
+  prove document.has(key) == (document.rank(key) < document.size())
+}
+
+// An edit through `get` changes that key's value, and nothing else.
+pub fn edit_through_get(edit document: Document, key: Text, value: Text) {
+  spec was = old document
+  claim if was.has(key) { is_updated(was, document, key, value) } else { identical(document, was) }
+
+  if edit document.get(key) is some(stored) { stored = value }
+}
+
+// `value_at` lends the value of the cursor's entry, and an edit to it changes nothing else.
+pub fn edit_through_cursor(edit document: Document, cursor: Cursor, value: Text) -> Text? {
+  require document.is_open(cursor)
+  spec was = old document
+  claim if was.key_under(cursor) is some(key) {
+    result == was.get(key) and is_updated(was, document, key, value)
+  } else {
+    result is none and identical(document, was)
+  }
+
+  edit stored = try document.value_at(cursor)
+  replace(edit stored, value)
+}
+
+// `get_or_insert` lends the value that was there, or else adds the key last and lends the initial
+// one.
+pub fn edit_through_get_or_insert(
+  edit document: Document,
+  key: Text,
+  initial: Text,
+  value: Text,
+) -> Text {
+  spec was = old document
+  claim result == (was.get(key) else initial)
+  claim if was.has(key) {
+    is_updated(was, document, key, value)
+  } else {
+    document.is_with(was, was.size(), key, value)
+  }
+
+  edit stored = document.get_or_insert(key, initial)
+  replace(edit stored, value)
+}
+
+// One key has a new value, and every entry and cursor has kept its place.
+spec fn is_updated(was: Document, now: Document, key: Text, value: Text) -> Bool {
+  now.order == was.order
+    and now.keeps_cursors(was)
+    and now.get(key) == value
+    and every other: Text { other == key or now.get(other) == was.get(other) }
+}
+
 // A cursor finds the next survivor whichever of two neighbors is removed first.
 pub fn cursor_finds_the_survivor(
   edit document: Document,
@@ -143,14 +202,12 @@ pub fn call_the_rest(other: Document, key: Text, value: Text) {
   _ = (document.keys(), document.values(), document.pairs())
   _ = (document.union(other), document.intersection(other), document.difference(other))
   _ = document.union_with(other, (_, kept, _) => kept)
-  _ = document.get_or_insert(key, value)
   document.put_all(other)
   document.retain((_, stored) => stored != value)
 
   cursor = document.cursor_at_end()
   document.insert_at(cursor, key, value)
   document.seek(cursor, key)
-  _ = document.value_at(cursor)
   document.advance(cursor)
   document.retreat(cursor)
   document.remove_at(cursor)
