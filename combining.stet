@@ -62,6 +62,9 @@ pub fn OrderedMap.intersection<K: Key + Copy, V, W>(
   take self,
   other: OrderedMap<K, W>,
 ) -> OrderedMap<K, V> {
+  claim result.is_trimmed(old self)
+  claim every key: K { result.has(key) == ((old self).has(key) and other.has(key)) }
+
   @retain((key, _) => other.has(key))
   self
 }
@@ -71,6 +74,11 @@ pub fn OrderedMap.difference<K: Key + Copy, V, W>(
   take self,
   other: OrderedMap<K, W>,
 ) -> OrderedMap<K, V> {
+  claim result.is_trimmed(old self)
+  claim every key: K {
+    result.has(key) == ((old self).has(key) and not other.has(key))
+  }
+
   @retain((key, _) => not other.has(key))
   self
 }

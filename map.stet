@@ -153,8 +153,32 @@ pub fn OrderedMap.pop_last<K: Key + Copy, V>(edit self) -> ignorable (K, V)? {
 // Calls `keep` on each entry in order, and removes those for which it returns false. If it fails,
 // the entries that were removed so far stay removed.
 pub fn OrderedMap.retain<K: Key + Copy, V, E>(edit self, keep: fn(K, V) -> Bool fails E) fails E {
-  for key in @keys() {
-    if @get(key) is some(value) and not keep(key, value) { _ = @remove(key) }
+  spec was = old self
+  claim @is_trimmed(was)
+  claim if succeeds {
+    every key: K {
+      if was.get(key) is some(value) { keep(key, value) returns is_kept and @has(key) == is_kept }
+    }
+  }
+
+  for done, key in @keys() {
+    invariant @is_trimmed(was)
+    invariant every later: K {
+      if done <= was.rank(later) < was.size() { @has(later) }
+    }
+
+    invariant every earlier: K {
+      if was.rank(earlier) < done and was.get(earlier) is some(value) {
+        keep(earlier, value) returns is_kept and @has(earlier) == is_kept
+      }
+    }
+
+    prove was.rank(key) == done and @has(key)
+    if @get(key) is some(value) and not keep(key, value) {
+      spec before = self
+      _ = @remove(key)
+      proof trim_one_more(was, before, self, key)
+    }
   }
 }
 
@@ -207,6 +231,26 @@ pub spec fn OrderedMap.is_without(self, was: OrderedMap<K, V>, key: K) -> Bool {
     and @order == was.order.without(was.rank(key))
     and @passes_cursors(was, key, was.key_of_rank(was.rank(key) + 1))
     and every other: K { other == key or identical(@get(other), was.get(other)) }
+}
+
+// For claims: whether this map is `was` with any number of entries taken out. The rest keep their
+// values and their order, and each cursor is on the first survivor at or after its old entry.
+pub spec fn OrderedMap.is_trimmed(self, was: OrderedMap<K, V>) -> Bool {
+  (every key: K {
+    if @has(key) { was.has(key) and identical(@get(key), was.get(key)) }
+  })
+    and (every a: K {
+      every b: K {
+        if @rank(a) < @rank(b) < @size() { was.rank(a) < was.rank(b) }
+      }
+    })
+    and every cursor: Cursor {
+      start = was.cursor_rank(cursor)
+      stop = if @key_under(cursor) is some(key) { was.rank(key) } else { was.size() }
+      @is_open(cursor) == was.is_open(cursor) and start <= stop and every key: K {
+        if start <= was.rank(key) < stop { not @has(key) }
+      }
+    }
 }
 
 // For claims: whether this map is `was` with a new entry at index `at` of the order.

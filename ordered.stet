@@ -6,7 +6,7 @@ pub module
 import ./core/chain { Chain, Place, Slot, is_at, is_moved, landing }
 import ./core/cursor_table { CursorId, CursorTable }
 
-part map, walking, placing, cursors, combining, set, formats
+part map, walking, placing, cursors, combining, set, formats, proofs/trimming
 
 // Why an edit was refused. A refused edit changes nothing.
 pub type Refusal =
