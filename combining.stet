@@ -40,13 +40,45 @@ pub fn OrderedMap.union<K: Key + Copy, V: Copy>(
   self
 }
 
-// Like `union`, but a key that's in both gets `combine(key, this map's value, other's value)`.
+// Like `union`, but a key that's in both gets `combine(key, this map's value, other's value)`. If
+// that fails there's no result, and a map that the caller still holds is as it was.
 pub fn OrderedMap.union_with<K: Key + Copy, V: Copy + Owned, E>(
   take self,
   other: OrderedMap<K, V>,
   combine: fn(K, V, V) -> V fails E,
 ) -> OrderedMap<K, V> fails E {
+  spec was = old self
+  claim if succeeds { result.has_union_order(was, other) }
+  claim if succeeds {
+    every key: K {
+      if was.get(key) is some(ours) and other.get(key) is some(theirs) {
+        combine(key, ours, theirs) returns combined and identical(result.get(key), some(combined))
+      } else {
+        identical(result.get(key), if other.has(key) { other.get(key) } else { was.get(key) })
+      }
+    }
+  }
+
   for entry in other.iter() {
+    invariant identical(_rest.source, other) and not _rest.is_reversed
+    invariant @order
+      == was.order + other.order[.._rest.rank()].filter(key => not was.order.has(key))
+    invariant @keeps_cursors(was)
+    invariant every key: K {
+      if other.rank(key) >= _rest.rank() {
+        identical(@get(key), was.get(key))
+      } else if was.get(key) is some(ours) and other.get(key) is some(theirs) {
+        combine(key, ours, theirs) returns combined and identical(@get(key), some(combined))
+      } else {
+        identical(@get(key), other.get(key))
+      }
+    }
+
+    spec done = other.rank(entry.key)
+    prove other.order[..done + 1] == other.order[..done] + [other.order[done]]
+    prove identical(@get(entry.key), was.get(entry.key))
+    prove was.order.has(entry.key) == (was.rank(entry.key) < was.order.size)
+    prove @has(entry.key) == was.order.has(entry.key)
     if edit @get(entry.key) is some(value) {
       value = combine(entry.key, value, entry.value)
     } else {
@@ -85,9 +117,16 @@ pub fn OrderedMap.difference<K: Key + Copy, V, W>(
 
 // For claims: whether this map is the union of those two.
 pub spec fn OrderedMap.is_union(self, left: OrderedMap<K, V>, right: OrderedMap<K, V>) -> Bool {
-  @order == left.order + right.order.filter(key => not left.order.has(key))
-    and @keeps_cursors(left)
-    and every key: K {
-      identical(@get(key), if right.has(key) { right.get(key) } else { left.get(key) })
-    }
+  @has_union_order(left, right) and every key: K {
+    identical(@get(key), if right.has(key) { right.get(key) } else { left.get(key) })
+  }
+}
+
+// For claims: whether this map has the keys, the order and the cursors of those two maps' union.
+pub spec fn OrderedMap.has_union_order(
+  self,
+  left: OrderedMap<K, V>,
+  right: OrderedMap<K, V>,
+) -> Bool {
+  @order == left.order + right.order.filter(key => not left.order.has(key)) and @keeps_cursors(left)
 }

@@ -158,6 +158,42 @@ pub fn union_spares_the_left(left: Document, right: Document) -> Document {
   left.union(right)
 }
 
+pub data Conflict {}
+
+// A merge that gives up partway leaves nothing half done, and one that finishes moves nothing.
+pub fn merge_is_all_or_nothing(edit document: Document, other: Document) {
+  spec was = old document
+  claim if fails { identical(document, was) }
+  claim if succeeds {
+    every key: Text {
+      if other.has(key) { document.get(key) == other.get(key) }
+    }
+  }
+
+  claim document.keeps_cursors(was)
+  claim every key: Text {
+    if was.has(key) {
+      document.rank(key) == was.rank(key) and document.get(key) == was.get(key)
+    }
+  }
+
+  document = (copy document).union_with(other, (_, ours, theirs) => {
+    if ours != theirs { fail Conflict {} }
+    ours
+  })
+}
+
+// An intersection never loses the selection, if the other map has its key.
+pub fn intersection_keeps_the_selection(left: Document, right: Document, cursor: Cursor) -> Text? {
+  require left.is_open(cursor)
+  claim if left.key_under(cursor) is some(key) and right.has(key) { result == key }
+  claim if result is some(key) {
+    right.has(key) and left.rank(key) >= left.cursor_rank(cursor)
+  }
+
+  left.intersection(right).key_at(cursor)
+}
+
 // A walk meets every entry once, in order, with the value that its key finds.
 pub fn walk_forward(document: Document) -> List<(Text, Text)> {
   claim result.map(pair => pair.0) == document.order
@@ -201,7 +237,7 @@ pub fn call_the_rest(other: Document, key: Text, value: Text) {
   _ = (document.first(), document.last())
   _ = (document.keys(), document.values(), document.pairs())
   _ = (document.union(other), document.intersection(other), document.difference(other))
-  _ = document.union_with(other, (_, kept, _) => kept)
+  _ = document.union_with(other, (name, ours, theirs) => "{name}: {ours}, {theirs}")
   document.put_all(other)
   document.retain((_, stored) => stored != value)
 
