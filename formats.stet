@@ -29,9 +29,41 @@ fn braced(items: [Text]) -> Text { "\{" + items.join(", ") + "}" }
 
 // A Map that has had nothing removed is in insertion order, which formats keep both ways.
 pub OrderedMap<K: Key + Copy + Owned, V: Copy + Owned> is StandIn {
-  fn stand_in(self) -> Map<K, V> { Map.of_pairs(@pairs()) }
+  fn stand_in(self) -> Map<K, V> {
+    claim result.keys() == @order
+    claim every key: K { identical(result.get(key), @get(key)) }
 
-  fn from_stand_in(take entries: Map<K, V>) -> Self? { OrderedMap.of_pairs(entries.into_list()) }
+    pairs = @pairs()
+    prove every key: K {
+      if @has(key) { pairs[@rank(key)].0 == key }
+    }
+
+    prove every index, pair in pairs { @rank(pair.0) == index }
+    prove pairs.all_distinct(pair => pair.0)
+    Map.of_pairs(pairs)
+  }
+
+  fn from_stand_in(take entries: Map<K, V>) -> Self? {
+    claim result is some(map) and map.order == (old entries).keys()
+    claim result is some(map) and every key: K { identical(map.get(key), (old entries).get(key)) }
+
+    spec given = old entries
+    pairs = entries.into_list()
+    spec listed = pairs
+    prove pairs.all_distinct(pair => pair.0)
+    map = OrderedMap.of_pairs(pairs)
+    prove every key: K {
+      if given.position(key) is some(at) {
+        listed[at].0 == key and identical(map.get(key), given.get(key))
+      }
+    }
+
+    prove every key: K {
+      if map.has(key) { listed[map.rank(key)].0 == key and given.has(key) }
+    }
+
+    map
+  }
 }
 
 pub OrderedSet<K: Key + Copy + Owned> is StandIn {

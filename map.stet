@@ -62,8 +62,23 @@ pub fn OrderedMap.new() -> OrderedMap<K, V> {
 
 // Puts each pair in turn, so a repeated key has its first place and its last value.
 pub fn OrderedMap.of_pairs(take pairs: List<(K, V)>) -> OrderedMap<K, V> {
+  spec given = old pairs
+  spec is_distinct = given.all_distinct(pair => pair.0)
+  claim if is_distinct { result.holds(given) }
+
   var map = OrderedMap<K, V>.new()
-  for (key, value) in take pairs { _ = map.put(key, value) }
+  for done, (key, value) in take pairs {
+    invariant if is_distinct { map.holds(given[..done]) }
+
+    prove if is_distinct {
+      every index in 0..done { given[index].0 != key }
+    }
+
+    prove if is_distinct and map.rank(key) < done { given[map.rank(key)].0 == key }
+    prove if is_distinct { not map.has(key) }
+    _ = map.put(key, value)
+  }
+
   map
 }
 
@@ -212,6 +227,13 @@ pub fn OrderedMap.restore(edit self, take snapshot: OrderedMap<K, V>) {
   used = @cursors.next_cursor
   self = snapshot
   @cursors.skip_ids_below(used)
+}
+
+// For claims: whether this map has exactly those entries, in that order.
+pub spec fn OrderedMap.holds(self, pairs: [(K, V)]) -> Bool {
+  @size() == pairs.size and every index, pair in pairs {
+    @order[index] == pair.0 and identical(@get(pair.0), some(pair.1))
+  }
 }
 
 // For claims: whether `key`'s entry was removed from `was` and returned, or with no key, nothing

@@ -230,6 +230,14 @@ pub fn walk_backward(document: Document) -> List<(Text, Text)> {
   pairs
 }
 
+// What's handed to a format loads as the same entries, in the same order.
+pub fn save_and_load(document: Document) -> Document? {
+  claim result is some(loaded) and loaded.order == document.order
+  claim result is some(loaded) and every key: Text { loaded.get(key) == document.get(key) }
+
+  Document.from_stand_in(document.stand_in())
+}
+
 // Calls the map's methods that no law above does.
 pub fn call_the_rest(other: Document, key: Text, value: Text) {
   var document = Document.of_pairs([(key, value)])
