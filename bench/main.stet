@@ -1,6 +1,7 @@
 // Times each kind of operation on a large map, and checks the answers. The argument is the number
 // of entries.
 
+import json
 import ordered { OrderedMap }
 
 type Numbers = OrderedMap<Int, Int>
@@ -82,6 +83,29 @@ fn time_cursors(size: Size) {
   })
 }
 
+// Each map runs from its highest key to its lowest, which isn't the order that it's stored in.
+fn time_whole_maps(size: Size) {
+  var map = numbers(size)
+  for key in 0..size { map.move_to_front(key) }
+  timed("save and load", size, () => {
+    loaded = json.decode<Numbers>(json.encode(map))
+    loaded.keys() == List.filled_by(size, index => size - 1 - index) and loaded == map
+  })
+
+  other = numbers(size)
+  timed("union_with", size, () => {
+    summed = map.union_with(other, (_, left, right) => left + right)
+    summed.keys() == map.keys() and summed.iter().all(entry => entry.value == 2 * entry.key)
+  })
+
+  lowest = numbers(1)
+  cursor = map.cursor_at_start()
+  timed("intersection", size, () => {
+    common = map.intersection(lowest)
+    common == lowest and common.key_at(cursor) == 0
+  })
+}
+
 fn main() -> u8 {
   size = if Env.args() is [argument] and argument.to_int() is some(n) and n > 0 {
     Size.of(n)
@@ -96,5 +120,6 @@ fn main() -> u8 {
 
   time_entries(entries)
   time_cursors(entries)
+  time_whole_maps(entries)
   0
 }

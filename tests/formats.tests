@@ -1,6 +1,7 @@
 import bytes { Bytes }
 import json { Json }
 import ordered { OrderedMap, OrderedSet }
+import random
 import ./helpers { letters }
 
 test "equality goes by keys, values and order, and not by history or cursors" {
@@ -35,6 +36,7 @@ test "a document that repeats a key is refused, since a value would be lost" {
   expect json.try_decode<OrderedMap<Text, Int>>(`{"a":1,"a":2}`) is none
   expect json.try_decode<OrderedMap<Int, Int>>("[[7,1],[8,2]]") is not none
   expect json.try_decode<OrderedMap<Int, Int>>("[[7,1],[7,2]]") is none
+  expect json.try_decode<OrderedSet<Int>>("[7,8,7]") is none
 }
 
 type Node = number(Int) | table(OrderedMap<Text, Node>)
@@ -48,4 +50,40 @@ test "a map can hold maps to any depth" {
 test "any map reads back as it was written" (pairs: List<(Int, Text)>) {
   map = OrderedMap.of_pairs(pairs)
   expect json.decode<OrderedMap<Int, Text>>(json.encode(map)) == map
+}
+
+// The keys look like numbers, which some JSON writers sort. The sizes make the hash tables grow.
+test "a large, edited map is saved and loaded in its own order" {
+  var keys = List.filled_by(each(9, 17, 300, 5000), number => "{number}")
+  var map = OrderedMap<Text, Int>.of_pairs(keys.map(key => (key, key.size)))
+  var set = OrderedSet<Text>.of(keys)
+  var rng = random.new(1)
+  rng.shuffle(edit keys)
+  for key in keys.split_off(keys.size * 2 / 3) {
+    map.remove(key)
+    set.remove(key)
+  }
+
+  for key in keys {
+    map.move_to_back(key)
+    set.move_to_back(key)
+  }
+
+  pairs = keys.map(key => (key, Int(key.size)))
+  object = "\{" + keys.map(key => "\"{key}\":{key.size}").join(",") + "}"
+  expect json.encode(map) == object
+  expect json.decode<OrderedMap<Text, Int>>(object).pairs() == pairs
+  expect bytes.try_decode<OrderedMap<Text, Int>>(bytes.encode(map))?.pairs() == pairs
+
+  array = "[" + keys.map(key => "\"{key}\"").join(",") + "]"
+  expect json.encode(set) == array and json.decode<OrderedSet<Text>>(array).keys() == keys
+  expect bytes.try_decode<OrderedSet<Text>>(bytes.encode(set))?.keys() == keys
+}
+
+type Bit = Int where 0 <= it <= 1
+
+// Other tests lean on `==`.
+test "maps are equal exactly when their pairs are" (a: List<(Bit, Bit)>, b: List<(Bit, Bit)>) {
+  (left, right) = (OrderedMap.of_pairs(a), OrderedMap.of_pairs(b))
+  expect (left == right) == (left.pairs() == right.pairs())
 }
