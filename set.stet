@@ -5,8 +5,14 @@ part of ordered
 // A hash set that remembers the order of its keys. A method with no comment does what OrderedMap's
 // method of that name does.
 pub type OrderedSet<K: Key> { map: OrderedMap<K, ()> }
+  // No call makes the set forget a cursor that it has handed out.
+  claim every pub method { @map.cursors.next_cursor >= (old @map).cursors.next_cursor }
 
-pub fn OrderedSet.new() -> OrderedSet<K> { OrderedSet { map: OrderedMap.new() } }
+pub fn OrderedSet.new() -> OrderedSet<K> {
+  claim result.map.order.is_empty()
+
+  OrderedSet { map: OrderedMap.new() }
+}
 
 // Adds each key in turn, so a repeated key has its first place.
 pub fn OrderedSet.of(take keys: List<K>) -> OrderedSet<K> {
@@ -15,30 +21,91 @@ pub fn OrderedSet.of(take keys: List<K>) -> OrderedSet<K> {
   set
 }
 
-pub fn OrderedSet.size(self) -> Size { @map.size() }
-pub fn OrderedSet.is_empty(self) -> Bool { @map.is_empty() }
-pub fn OrderedSet.has(self, key: K) -> Bool { @map.has(key) }
+pub fn OrderedSet.size(self) -> Size {
+  claim result == @map.order.size
+
+  @map.size()
+}
+
+pub fn OrderedSet.is_empty(self) -> Bool {
+  claim result == @map.order.is_empty()
+
+  @map.is_empty()
+}
+
+pub fn OrderedSet.has(self, key: K) -> Bool {
+  claim result == @map.order.has(key)
+
+  prove if @map.has(key) { @map.order[@map.rank(key)] == key }
+  @map.has(key)
+}
 
 // Adds a key last and returns true, or returns false and leaves it in its place if it's there.
-pub fn OrderedSet.add(edit self, take key: K) -> ignorable Bool { @map.put(key, ()) is none }
+pub fn OrderedSet.add(edit self, take key: K) -> ignorable Bool {
+  spec was = old @map
+  claim result == not was.has(old key) and @map.keeps_cursors(was)
+  claim @map.order == if result { was.order + [old key] } else { was.order }
+
+  @map.put(key, ()) is none
+}
 
 // Removes a key, and returns whether it was there.
-pub fn OrderedSet.remove(edit self, key: K) -> ignorable Bool { @map.remove(key) is not none }
+pub fn OrderedSet.remove(edit self, key: K) -> ignorable Bool {
+  spec was = old @map
+  claim result == was.has(key)
+  claim if result { @map.is_without(was, key) } else { identical(@map, was) }
+
+  @map.remove(key) is not none
+}
 
 pub fn OrderedSet.rename(edit self, key: K, take new_key: K) fails Refusal {
+  spec was = old @map
+  claim succeeds == (was.has(key) and (key == old new_key or not was.has(old new_key)))
+  claim if succeeds {
+    @map.order == was.order.with_item_at(was.rank(key), old new_key)
+  }
+
+  claim if succeeds { @map.passes_cursors(was, key, old new_key) } else { identical(@map, was) }
+
   @map.rename(key, new_key)
 }
 
-pub fn OrderedSet.pop_first<K: Key + Copy>(edit self) -> ignorable K? { (try @map.pop_first()).0 }
-pub fn OrderedSet.pop_last<K: Key + Copy>(edit self) -> ignorable K? { (try @map.pop_last()).0 }
+pub fn OrderedSet.pop_first<K: Key + Copy>(edit self) -> ignorable K? {
+  claim @has_popped(old self, (old @map).key_of_rank(0), result)
+
+  (try @map.pop_first()).0
+}
+
+pub fn OrderedSet.pop_last<K: Key + Copy>(edit self) -> ignorable K? {
+  claim @has_popped(old self, (old @map).key_of_rank((old self).size() - 1), result)
+
+  (try @map.pop_last()).0
+}
 
 pub fn OrderedSet.retain<K: Key + Copy, E>(edit self, keep: fn(K) -> Bool fails E) fails E {
+  spec was = old @map
+  claim @map.is_trimmed(was)
+  claim if succeeds {
+    every key: K {
+      if was.has(key) { keep(key) returns is_kept and @has(key) == is_kept }
+    }
+  }
+
   @map.retain((key, _) => keep(key))
 }
 
-pub fn OrderedSet.clear(edit self) { @map.clear() }
+pub fn OrderedSet.clear(edit self) {
+  claim @map.order.is_empty()
+  claim every cursor: Cursor { @is_open(cursor) == (old self).is_open(cursor) }
 
-pub fn OrderedSet.restore(edit self, take snapshot: OrderedSet<K>) { @map.restore(snapshot.map) }
+  @map.clear()
+}
+
+pub fn OrderedSet.restore(edit self, take snapshot: OrderedSet<K>) {
+  claim @map.order == (old snapshot).map.order and @map.keeps_cursors((old snapshot).map)
+
+  @map.restore(snapshot.map)
+}
 
 // Walking.
 
@@ -58,23 +125,56 @@ pub fn OrderedSet.keys<K: Key + Copy>(self) -> List<K> { @map.keys() }
 // Placing.
 
 pub fn OrderedSet.insert_before(edit self, anchor: K, take key: K) fails Refusal {
+  spec was = old @map
+  claim succeeds == (was.has(anchor) and not was.has(old key))
+  claim if succeeds { @map.is_with(was, was.rank(anchor), old key, ()) }
+  claim if fails { identical(@map, was) }
+
   @map.insert_before(anchor, key, ())
 }
 
 pub fn OrderedSet.insert_after(edit self, anchor: K, take key: K) fails Refusal {
+  spec was = old @map
+  claim succeeds == (was.has(anchor) and not was.has(old key))
+  claim if succeeds { @map.is_with(was, was.rank(anchor) + 1, old key, ()) }
+  claim if fails { identical(@map, was) }
+
   @map.insert_after(anchor, key, ())
 }
 
 pub fn OrderedSet.move_before(edit self, anchor: K, key: K) fails Refusal {
+  spec was = old @map
+  claim succeeds == (was.has(anchor) and was.has(key))
+  claim if succeeds { @map.has_moved(was, key, was.rank(anchor)) }
+  claim if fails { identical(@map, was) }
+
   @map.move_before(anchor, key)
 }
 
 pub fn OrderedSet.move_after(edit self, anchor: K, key: K) fails Refusal {
+  spec was = old @map
+  claim succeeds == (was.has(anchor) and was.has(key))
+  claim if succeeds { @map.has_moved(was, key, was.rank(anchor) + 1) }
+  claim if fails { identical(@map, was) }
+
   @map.move_after(anchor, key)
 }
 
-pub fn OrderedSet.move_to_front(edit self, key: K) fails Refusal { @map.move_to_front(key) }
-pub fn OrderedSet.move_to_back(edit self, key: K) fails Refusal { @map.move_to_back(key) }
+pub fn OrderedSet.move_to_front(edit self, key: K) fails Refusal {
+  spec was = old @map
+  claim succeeds == was.has(key)
+  claim if succeeds { @map.has_moved(was, key, 0) } else { identical(@map, was) }
+
+  @map.move_to_front(key)
+}
+
+pub fn OrderedSet.move_to_back(edit self, key: K) fails Refusal {
+  spec was = old @map
+  claim succeeds == was.has(key)
+  claim if succeeds { @map.has_moved(was, key, was.size()) } else { identical(@map, was) }
+
+  @map.move_to_back(key)
+}
 
 // Cursors.
 
@@ -139,4 +239,10 @@ pub fn OrderedSet.intersection<K: Key + Copy>(take self, other: OrderedSet<K>) -
 
 pub fn OrderedSet.difference<K: Key + Copy>(take self, other: OrderedSet<K>) -> OrderedSet<K> {
   OrderedSet { map: @map.difference(other.map) }
+}
+
+// For claims: whether `key` was removed from `was` and returned, or with no key, nothing was.
+pub spec fn OrderedSet.has_popped(self, was: OrderedSet<K>, key: K?, popped: K?) -> Bool {
+  popped == key
+    and if key is some(gone) { @map.is_without(was.map, gone) } else { identical(self, was) }
 }
