@@ -178,44 +178,84 @@ pub fn OrderedSet.move_to_back(edit self, key: K) fails Refusal {
 
 // Cursors.
 
-pub fn OrderedSet.cursor_at_start(edit self) -> Cursor { @map.cursor_at_start() }
-pub fn OrderedSet.cursor_at_end(edit self) -> Cursor { @map.cursor_at_end() }
-pub fn OrderedSet.cursor_at(edit self, key: K) -> Cursor? { @map.cursor_at(key) }
-pub fn OrderedSet.close(edit self, cursor: Cursor) { @map.close(cursor) }
+pub fn OrderedSet.cursor_at_start(edit self) -> Cursor {
+  claim @map.has_opened(old @map, result, 0)
+
+  @map.cursor_at_start()
+}
+
+pub fn OrderedSet.cursor_at_end(edit self) -> Cursor {
+  claim @map.has_opened(old @map, result, @size())
+
+  @map.cursor_at_end()
+}
+
+pub fn OrderedSet.cursor_at(edit self, key: K) -> Cursor? {
+  claim (result is not none) == (old self).has(key)
+  claim if result is some(cursor) {
+    @map.has_opened(old @map, cursor, @map.rank(key))
+  } else {
+    identical(self, old self)
+  }
+
+  @map.cursor_at(key)
+}
+
+pub fn OrderedSet.close(edit self, cursor: Cursor) {
+  claim not @is_open(cursor) and @map.differs_only_in(old @map, cursor)
+
+  @map.close(cursor)
+}
+
 pub fn OrderedSet.is_open(self, cursor: Cursor) -> Bool { @map.is_open(cursor) }
 
 pub fn OrderedSet.key_at<K: Key + Copy>(self, cursor: Cursor) -> K? {
   require @is_open(cursor)
+  claim result == @map.key_under(cursor)
 
   @map.key_at(cursor)
 }
 
 pub fn OrderedSet.advance(edit self, cursor: Cursor) -> ignorable Bool {
   require @is_open(cursor)
+  spec start = (old @map).cursor_rank(cursor)
+  claim result == (start < @size()) and @map.cursor_rank(cursor) == min(start + 1, @size())
+  claim @is_open(cursor) and @map.differs_only_in(old @map, cursor)
 
   @map.advance(cursor)
 }
 
 pub fn OrderedSet.retreat(edit self, cursor: Cursor) -> ignorable Bool {
   require @is_open(cursor)
+  spec start = (old @map).cursor_rank(cursor)
+  claim result == (start > 0) and @map.cursor_rank(cursor) == max(start - 1, 0)
+  claim @is_open(cursor) and @map.differs_only_in(old @map, cursor)
 
   @map.retreat(cursor)
 }
 
 pub fn OrderedSet.seek(edit self, cursor: Cursor, key: K) fails Refusal {
   require @is_open(cursor)
+  claim succeeds == (old self).has(key)
+  claim if succeeds { @map.key_under(cursor) == key } else { identical(self, old self) }
+  claim @is_open(cursor) and @map.differs_only_in(old @map, cursor)
 
   @map.seek(cursor, key)
 }
 
 pub fn OrderedSet.insert_at(edit self, cursor: Cursor, take key: K) fails Refusal {
   require @is_open(cursor)
+  spec was = old @map
+  claim fails == was.has(old key)
+  claim if succeeds { @map.is_with(was, was.cursor_rank(cursor), old key, ()) }
+  claim if fails { identical(@map, was) }
 
   @map.insert_at(cursor, key, ())
 }
 
 pub fn OrderedSet.remove_at<K: Key + Copy>(edit self, cursor: Cursor) -> ignorable K? {
   require @is_open(cursor)
+  claim @has_popped(old self, (old @map).key_under(cursor), result)
 
   (try @map.remove_at(cursor)).0
 }
@@ -225,19 +265,30 @@ pub fn OrderedSet.remove_at<K: Key + Copy>(edit self, cursor: Cursor) -> ignorab
 // Adds each of `other`'s keys in turn. This is `union`, in place.
 pub fn OrderedSet.add_all<K: Key + Copy>(edit self, other: OrderedSet<K>) {
   from other
+  claim @map.has_union_order(old @map, other.map)
 
   @map.put_all(other.map)
 }
 
 pub fn OrderedSet.union<K: Key + Copy>(take self, other: OrderedSet<K>) -> OrderedSet<K> {
+  claim result.map.has_union_order(old @map, other.map)
+
   OrderedSet { map: @map.union(other.map) }
 }
 
 pub fn OrderedSet.intersection<K: Key + Copy>(take self, other: OrderedSet<K>) -> OrderedSet<K> {
+  claim result.map.is_trimmed(old @map)
+  claim every key: K { result.has(key) == ((old self).has(key) and other.has(key)) }
+
   OrderedSet { map: @map.intersection(other.map) }
 }
 
 pub fn OrderedSet.difference<K: Key + Copy>(take self, other: OrderedSet<K>) -> OrderedSet<K> {
+  claim result.map.is_trimmed(old @map)
+  claim every key: K {
+    result.has(key) == ((old self).has(key) and not other.has(key))
+  }
+
   OrderedSet { map: @map.difference(other.map) }
 }
 
