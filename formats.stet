@@ -67,7 +67,18 @@ pub OrderedMap<K: Key + Copy + Owned, V: Copy + Owned> is StandIn {
 }
 
 pub OrderedSet<K: Key + Copy + Owned> is StandIn {
-  fn stand_in(self) -> Set<K> { Set.of(@keys()) }
+  fn stand_in(self) -> Set<K> {
+    claim result.keys() == @map.order
 
-  fn from_stand_in(take keys: Set<K>) -> Self? { OrderedSet.of(keys.into_list()) }
+    keys = @keys()
+    prove every index, key in keys { @map.rank(key) == index }
+    prove keys.all_distinct(key => key)
+    Set.of(keys)
+  }
+
+  fn from_stand_in(take keys: Set<K>) -> Self? {
+    claim result is some(set) and set.map.order == (old keys).keys()
+
+    OrderedSet.of(keys.into_list())
+  }
 }

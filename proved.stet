@@ -238,6 +238,42 @@ pub fn save_and_load(document: Document) -> Document? {
   Document.from_stand_in(document.stand_in())
 }
 
+// What a set hands to a format loads as the same keys, in the same order.
+pub fn save_and_load_tags(tags: Tags) -> Tags? {
+  claim result is some(loaded) and loaded.as_map().order == tags.as_map().order
+
+  Tags.from_stand_in(tags.stand_in())
+}
+
+// A walk over a set meets every key once, in order.
+pub fn walk_tags_forward(tags: Tags) -> List<Text> {
+  claim result == tags.as_map().order
+
+  var keys = List<Text>()
+  for key in tags.iter() {
+    invariant _rest.is_walking(tags, false, keys.size) and keys == tags.as_map().order[..keys.size]
+
+    keys.push(key)
+  }
+
+  keys
+}
+
+// A reversed walk meets the same keys, from last to first.
+pub fn walk_tags_backward(tags: Tags) -> List<Text> {
+  claim result == tags.as_map().order.reversed()
+
+  var keys = List<Text>()
+  for key in tags.iter_reversed() {
+    invariant _rest.is_walking(tags, true, keys.size)
+      and keys == tags.as_map().order.reversed()[..keys.size]
+
+    keys.push(key)
+  }
+
+  keys
+}
+
 // Calls the map's methods that no law above does.
 pub fn call_the_rest(other: Document, key: Text, value: Text) {
   var document = Document.of_pairs([(key, value)])
@@ -265,7 +301,7 @@ pub fn call_the_rest(other: Document, key: Text, value: Text) {
 pub fn call_the_set(other: Tags, key: Text, anchor: Text) {
   var tags = Tags.of([anchor])
   _ = (Tags.new(), tags.size(), tags.is_empty(), tags.has(key), tags.keys())
-  _ = (tags.first(), tags.last(), tags.iter().count(), tags.iter_reversed().count())
+  _ = (tags.first(), tags.last())
   _ = (tags.union(other), tags.intersection(other), tags.difference(other))
   tags.insert_before(anchor, key)
   tags.move_before(anchor, key)

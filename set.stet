@@ -8,6 +8,9 @@ pub type OrderedSet<K: Key> { map: OrderedMap<K, ()> }
   // No call makes the set forget a cursor that it has handed out.
   claim every pub method { @map.cursors.next_cursor >= (old @map).cursors.next_cursor }
 
+// For claims in other modules: the map that the set's own claims are about.
+pub spec fn OrderedSet.as_map(self) -> OrderedMap<K, ()> { @map }
+
 pub fn OrderedSet.new() -> OrderedSet<K> {
   claim result.map.order.is_empty()
 
@@ -16,8 +19,22 @@ pub fn OrderedSet.new() -> OrderedSet<K> {
 
 // Adds each key in turn, so a repeated key has its first place.
 pub fn OrderedSet.of(take keys: List<K>) -> OrderedSet<K> {
+  spec given = old keys
+  spec is_distinct = given.all_distinct(key => key)
+  claim if is_distinct { result.map.order == given }
+
   var set = OrderedSet<K>.new()
-  for key in take keys { set.add(key) }
+  for done, key in take keys {
+    invariant if is_distinct { set.map.order == given[..done] }
+
+    prove if is_distinct {
+      every index in 0..done { given[index] != key }
+    }
+
+    prove if is_distinct and set.map.rank(key) < done { given[set.map.rank(key)] == key }
+    set.add(key)
+  }
+
   set
 }
 
@@ -112,15 +129,46 @@ pub fn OrderedSet.restore(edit self, take snapshot: OrderedSet<K>) {
 // An iterator over a set's keys. It borrows the set, so the set can't change while it's in use.
 pub type Members<K: Key> { entries: Entries<K, ()> }
 
+// For claims: whether this is a walk over that set, in that direction, which has met `done` keys.
+pub spec fn Members.is_walking(self, set: OrderedSet<K>, is_reversed: Bool, done: Int) -> Bool {
+  identical(@entries.source, set.map)
+    and @entries.is_reversed == is_reversed
+    and @entries.rank() == if is_reversed { set.size() - 1 - done } else { done }
+}
+
 pub Members<K> is Iterator {
   fn next(edit self) -> read K? { (try @entries.next()).key }
 }
 
-pub fn OrderedSet.iter(self) -> Members<K> { Members { entries: @map.iter() } }
-pub fn OrderedSet.iter_reversed(self) -> Members<K> { Members { entries: @map.iter_reversed() } }
-pub fn OrderedSet.first(self) -> read K? { (try @map.first()).key }
-pub fn OrderedSet.last(self) -> read K? { (try @map.last()).key }
-pub fn OrderedSet.keys<K: Key + Copy>(self) -> List<K> { @map.keys() }
+pub fn OrderedSet.iter(self) -> Members<K> {
+  claim result.is_walking(self, false, 0)
+
+  Members { entries: @map.iter() }
+}
+
+pub fn OrderedSet.iter_reversed(self) -> Members<K> {
+  claim result.is_walking(self, true, 0)
+
+  Members { entries: @map.iter_reversed() }
+}
+
+pub fn OrderedSet.first(self) -> read K? {
+  claim result == @map.key_of_rank(0)
+
+  (try @map.first()).key
+}
+
+pub fn OrderedSet.last(self) -> read K? {
+  claim result == @map.key_of_rank(@size() - 1)
+
+  (try @map.last()).key
+}
+
+pub fn OrderedSet.keys<K: Key + Copy>(self) -> List<K> {
+  claim result == @map.order
+
+  @map.keys()
+}
 
 // Placing.
 
