@@ -148,6 +148,24 @@ pub fn undo_revives_no_cursor(edit document: Document, snapshot: Document) -> Bo
   later != earlier and document.is_open(earlier) == snapshot.is_open(earlier)
 }
 
+// The type's claim that no cursor is forgotten leaves out `get_or_insert`, and the maps that are
+// returned.
+pub fn combining_forgets_no_cursor(
+  take document: Document,
+  other: Document,
+  key: Text,
+) -> Document {
+  claim every cursor: Cursor {
+    if (old document).has_issued(cursor) { result.has_issued(cursor) }
+  }
+
+  _ = document.get_or_insert(key, "")
+  document.union(other)
+    .union_with(other, (_, ours, _) => ours)
+    .intersection(other)
+    .difference(other)
+}
+
 // A union loses no key, invents none, and moves none of the left map's.
 pub fn union_spares_the_left(left: Document, right: Document) -> Document {
   claim every key: Text { result.has(key) == (left.has(key) or right.has(key)) }
@@ -180,6 +198,20 @@ pub fn merge_is_all_or_nothing(edit document: Document, other: Document) {
   document = (copy document).union_with(other, (_, ours, theirs) => {
     if ours != theirs { fail Conflict {} }
     ours
+  })
+}
+
+// A `retain` that gives up partway has removed only entries that it was told to.
+pub fn retain_fails_safely(edit document: Document, unwanted: Text, fatal: Text) {
+  spec was = old document
+  claim document.is_trimmed(was)
+  claim every key: Text {
+    if was.has(key) and not document.has(key) { was.get(key) == unwanted }
+  }
+
+  document.retain((key, value) => {
+    if key == fatal { fail Conflict {} }
+    value != unwanted
   })
 }
 
