@@ -39,6 +39,8 @@ pub OrderedMap<K: Key + Copy + Owned, V: Copy + Owned> is StandIn {
     }
 
     prove every index, pair in pairs { @rank(pair.0) == index }
+
+    // No key repeats, so the Map has an entry for each pair, in the same position.
     prove pairs.all_distinct(pair => pair.0)
     Map.of_pairs(pairs)
   }
@@ -52,11 +54,6 @@ pub OrderedMap<K: Key + Copy + Owned, V: Copy + Owned> is StandIn {
     spec listed = pairs
     prove pairs.all_distinct(pair => pair.0)
     map = OrderedMap.of_pairs(pairs)
-    prove every key: K {
-      if given.position(key) is some(at) {
-        listed[at].0 == key and identical(map.get(key), given.get(key))
-      }
-    }
 
     prove every key: K {
       if map.has(key) { listed[map.rank(key)].0 == key and given.has(key) }
@@ -70,10 +67,7 @@ pub OrderedSet<K: Key + Copy + Owned> is StandIn {
   fn stand_in(self) -> Set<K> {
     claim result.keys() == @map.order
 
-    keys = @keys()
-    prove every index, key in keys { @map.rank(key) == index }
-    prove keys.all_distinct(key => key)
-    Set.of(keys)
+    Set.of(@keys())
   }
 
   fn from_stand_in(take keys: Set<K>) -> Self? {

@@ -70,12 +70,7 @@ pub fn OrderedMap.of_pairs(take pairs: List<(K, V)>) -> OrderedMap<K, V> {
   for done, (key, value) in take pairs {
     invariant if is_distinct { map.holds(given[..done]) }
 
-    prove if is_distinct {
-      every index in 0..done { given[index].0 != key }
-    }
-
     prove if is_distinct and map.rank(key) < done { given[map.rank(key)].0 == key }
-    prove if is_distinct { not map.has(key) }
     _ = map.put(key, value)
   }
 

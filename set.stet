@@ -27,10 +27,6 @@ pub fn OrderedSet.of(take keys: List<K>) -> OrderedSet<K> {
   for done, key in take keys {
     invariant if is_distinct { set.map.order == given[..done] }
 
-    prove if is_distinct {
-      every index in 0..done { given[index] != key }
-    }
-
     prove if is_distinct and set.map.rank(key) < done { given[set.map.rank(key)] == key }
     set.add(key)
   }
