@@ -47,7 +47,8 @@ fn main() {
 - An insert, a move or a rename that can't be done fails with a `Refusal`, and changes nothing. That's
   `:missing_anchor`, `:missing_key` or `:duplicate_key`.
 - A union has the left map's keys and then the right map's new ones. For a shared key, the right value
-  wins, unless you choose with `union_with`. `put_all` is a union in place.
+  wins, unless you choose with `union_with`. If your `combine` fails, your map is as it was. `put_all` is
+  a union in place.
 - `==` compares the order too, and ignores cursors. JSON and other formats write a map as they do a
   `Map`, in order and without its cursors.
 - A key can be any type that a `Map` accepts, and a value needn't be copyable.
@@ -90,18 +91,46 @@ move took about 20 ns, and an insert, a rename, a removal or a cursor's step too
 
 ## What's proved, and what's tested
 
-These are proved for maps of any size from Text to Text, for calls that return. Other types run the same
-generic code.
-- No key appears twice, and `keys`, `values` and `pairs` list every entry in order.
+**Proved,** for maps of any size from Text to Text, and for calls that don't panic:
+- No key appears twice. `keys`, `values`, `pairs` and both iterators give every entry once, in order or
+  in reverse, and `first` and `last` give the two ends.
 - `put`, the inserts, the moves, `remove`, `remove_at` and the pops give exactly the order that they
   describe, and leave every other entry's value and cursors alone.
-- Updating a value with `put`, or renaming a key, never changes its place.
+- Renaming a key never changes its place. Nor does updating a value, with `put` or through `get`,
+  `get_or_insert` or `value_at`.
 - A cursor stays with its entry through those edits. If they remove the entry, it's on the next one,
   or else at the end. Opening, stepping or closing a cursor disturbs no other.
-- `union` and `put_all` keep the left order, and then add the right map's new keys in their own order.
-- An edit is refused exactly when a key is missing or taken, and then changes nothing.
+- `retain`, `intersection` and `difference` keep exactly the entries that they should, with their values
+  and their order, and leave each cursor on its entry, or else on the next survivor or at the end.
+- `union`, `put_all` and `union_with` keep the left order and cursors, add the right map's new keys in
+  their own order, and give each key the value that they describe.
+- An edit is refused exactly when a key is missing or taken, with the `Refusal` for that, and then
+  changes nothing.
+- `restore` brings back the snapshot's entries and cursors. A map never hands out the same cursor
+  twice, even across a `restore`.
+- Saving hands the format a `Map` with the same entries in the same order, and loading keeps the entries
+  and the order of the `Map` that the format read.
+- A set of Text keeps the same rules for its keys and cursors, except that which `Refusal` it gives is
+  only tested.
 
-These are only tested: the iterators, `first` and `last`, `of_pairs`, `get_or_insert`, `value_at`, edits
-through `get`, `retain`, `union_with`, `intersection`, `difference`, which `Refusal` is given, `==`,
-printing, saving, and the set's calls to the map. Tests also run random edits and cursors against a
-plain list, and a million entries through a built program. That a cursor is open is checked at run time.
+**Where the proofs stop:**
+- Other key and value types run the same generic code, but aren't promised a proof.
+  [test/proved_for_text.sh](test/proved_for_text.sh) fails if [proved.stet](proved.stet) leaves out a
+  public method, which could then be proved for the set's empty values alone.
+- `retain` and `union_with` are proved for the closures that proved.stet passes. Those have no effects,
+  and some of them fail.
+- The proofs take the standard library's claims about `Map`, `Set` and `List` as given. They don't cover
+  the text or the bytes that a format writes and reads.
+- They don't cover a snapshot that's put back with `=`, or a cursor that's used with another map.
+
+**Only tested:**
+- What JSON and bytes write and read, against exact JSON at up to thousands of entries, and by a JSON
+  round trip of a million.
+- A repeated key in `of_pairs` or `of`, `==`, printing, the order in which your closure is called, and
+  what you're left with when `combine` fails.
+- The costs, by running a million entries and cursors through a built program under a time limit.
+
+Tests also run random edits, combinations and cursors on the map and the set, and compare every answer
+and refusal with a plain list's. Another runs random undos and redos.
+
+**Checked at run time:** that a cursor is open when you read, step or edit with it.
