@@ -166,6 +166,15 @@ pub fn combining_forgets_no_cursor(
     .difference(other)
 }
 
+// The set's claim leaves out the sets that are returned, too.
+pub fn combining_tags_forgets_no_cursor(take tags: Tags, other: Tags) -> Tags {
+  claim every cursor: Cursor {
+    if (old tags).as_map().has_issued(cursor) { result.as_map().has_issued(cursor) }
+  }
+
+  tags.union(other).intersection(other).difference(other)
+}
+
 // A union loses no key, invents none, and moves none of the left map's.
 pub fn union_spares_the_left(left: Document, right: Document) -> Document {
   claim every key: Text { result.has(key) == (left.has(key) or right.has(key)) }
