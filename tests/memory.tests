@@ -1,6 +1,6 @@
 // A map's memory goes by what it holds now, and not by the most that it has ever held.
 
-import ordered { OrderedMap }
+import ordered { Cursor, OrderedMap }
 import sim
 
 type Numbers = OrderedMap<Int, Int>
@@ -28,4 +28,80 @@ test "a snapshot doesn't pay for cursors that were closed" {
   cursors = List.filled_by(10_000, _ => map.cursor_at_start())
   for cursor in cursors[each(0, 1)..] { map.close(cursor) }
   expect snapshot_bytes(map) <= small_map_bytes
+}
+
+// `fill` and the two `open`s add a great many. The rest leave only `few` where there were more.
+type Action =
+  | fill
+  | open_together
+  | open_apart
+  | remove
+  | pop
+  | remove_at
+  | retain
+  | intersection
+  | clear
+  | close
+  | step_away
+
+type Few = Int where 0 <= it <= 20
+
+data Phase { action: Action, few: Few }
+
+const many = 1000
+
+fn run(edit map: Numbers, edit cursors: List<Cursor>, phase: Phase) {
+  Phase { action, few } = phase
+  match action {
+    :fill => map.put_all(numbers(many))
+    :open_together => for _ in 0..many { cursors.push(map.cursor_at_start()) }
+    :open_apart => for key in map.keys() {
+      if map.cursor_at(key) is some(cursor) { cursors.push(cursor) }
+    }
+    :remove => for key in few..many { map.remove(key) }
+    :pop => while map.size() > few { map.pop_last() }
+    :remove_at => {
+      cursor = map.cursor_at_start()
+      while map.size() > few { map.remove_at(cursor) }
+      map.close(cursor)
+    }
+    :retain => map.retain((key, _) => key < few)
+    :intersection => map = map.intersection(numbers(few))
+    :clear => map.clear()
+    :close => for cursor in cursors.split_off(min(few, cursors.size)) { map.close(cursor) }
+    :step_away => for cursor in cursors[min(few, cursors.size)..] { map.advance(cursor) }
+  }
+}
+
+// Makes a map with the same entries and cursors, which has never had any others.
+fn rebuilt(map: Numbers, cursors: [Cursor]) -> Numbers {
+  var fresh = Numbers.of_pairs(map.pairs())
+  for cursor in cursors {
+    _ = if map.key_at(cursor) is some(key) { fresh.cursor_at(key) } else { fresh.cursor_at_end() }
+  }
+
+  fresh
+}
+
+// A table may keep room for four times what it holds, and twice that once it's rounded up.
+fn expect_no_cost_of_history(map: Numbers, cursors: [Cursor]) {
+  expect snapshot_bytes(map) <= 8 * snapshot_bytes(rebuilt(map, cursors)) + small_map_bytes
+}
+
+test "a snapshot costs about the same whatever the map's history" (phases: [Phase; 6]) {
+  var map = numbers(many), cursors = List<Cursor>()
+  for phase in phases {
+    run(edit map, edit cursors, phase)
+    expect_no_cost_of_history(map, cursors)
+  }
+}
+
+test "a crowd of cursors that leaves one on each entry leaves nothing else" {
+  var map = numbers(500)
+  cursors = List.filled_by(500, _ => map.cursor_at_start())
+  for staying in 1..cursors.size {
+    for cursor in cursors[staying..] { map.advance(cursor) }
+  }
+
+  expect_no_cost_of_history(map, cursors)
 }
