@@ -83,8 +83,11 @@ A `Cursor` is a small plain value that you can store anywhere. It's on an entry,
 ## Costs
 
 An operation on one entry or cursor takes constant time on average. Removing an entry that has cursors
-adds amortized time that's logarithmic in the number of cursors. Removed entries leave no tombstones.
-A `Str` that's given for a `Text` key is copied for the call.
+adds amortized time that's logarithmic in the number of cursors. A `Str` that's given for a
+`Text` key is copied for the call.
+
+A map gives memory back once three quarters of its entries, or of its cursors, have gone. So it and its
+snapshots take memory in proportion to what it holds now, however large it has been.
 
 [bench/main.stet](bench/main.stet) times them. With a million Int keys, taken in order, a lookup or a
 move took about 20 ns, and an insert, a rename, a removal or a cursor's step took 70 to 100 ns.
@@ -128,7 +131,8 @@ move took about 20 ns, and an insert, a rename, a removal or a cursor's step too
   round trip of a million.
 - A repeated key in `of_pairs` or `of`, `==`, printing, the order in which your closure is called, and
   what you're left with when `combine` fails.
-- The costs, by running a million entries and cursors through a built program under a time limit.
+- The costs, by running a million entries and cursors through a built program under a time limit,
+  and a snapshot's memory, after random growing and shrinking.
 
 Tests also run random edits, combinations and cursors on the map and the set, and compare every answer
 and refusal with a plain list's. Another runs random undos and redos.

@@ -9,6 +9,7 @@ pub type OrderedMap<K: Key, V> {
   slot_values: List<V>,
   chain: Chain,
   cursors: CursorTable,
+  peak: Peak,
   // For claims: the keys, from first to last. This is what `keys` returns.
   pub readonly order: ProofOnly<List<K>>,
 }
@@ -56,6 +57,7 @@ pub fn OrderedMap.new() -> OrderedMap<K, V> {
     slot_values: [],
     chain: Chain.new(),
     cursors: CursorTable.new(),
+    peak: Peak.new(),
     order: proof_only([]),
   }
 }
@@ -313,5 +315,12 @@ fn OrderedMap.remove_entry(edit self, key: K, slot: Slot) -> V {
   @cursors.move_all(@slot_keys.size - 1, slot)
   @slot_keys.swap_remove(key)
   @chain.swap_remove(slot)
-  @slot_values.swap_remove(slot)
+  value = @slot_values.swap_remove(slot)
+  if @peak.should_shrink(@slot_keys.size) {
+    @slot_keys.shrink_to_fit()
+    @slot_values.shrink_to_fit()
+    @chain.shrink_to_fit()
+  }
+
+  value
 }

@@ -5,6 +5,7 @@ pub module
 
 import ./core/chain { Chain, Place, Slot, is_at, is_moved, landing }
 import ./core/cursor_table { CursorId, CursorTable }
+import ./core/peak { Peak }
 
 part map, walking, placing, cursors, combining, set, formats, proofs/trimming
 

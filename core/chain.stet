@@ -170,3 +170,10 @@ pub fn Chain.swap_remove(edit self, slot: Slot) {
   @order = proof_only(order[..at] + order[at + 1..])
   @ranks = proof_only(ranks.map(rank => if rank < at { rank } else { rank - 1 }))
 }
+
+// Frees the room that removed slots took.
+pub fn Chain.shrink_to_fit(edit self) {
+  claim identical(self, old self)
+
+  @ring.links.shrink_to_fit()
+}

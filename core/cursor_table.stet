@@ -4,12 +4,13 @@
 // entry can hand all of its cursors to the next entry at once, however many there are.
 
 import ./chain { Place }
+import ./peak { Peak }
 
 // Ids are never used twice, so a closed cursor can't be mistaken for a later one.
 pub type CursorId = Int
 type GroupId = Int
 
-type Group { place: Place, members: Set<CursorId> }
+type Group { place: Place, members: Set<CursorId>, peak: Peak = Peak.new() }
 
 pub type CursorTable {
   group_of: Map<CursorId, GroupId> = Map(),
@@ -17,6 +18,8 @@ pub type CursorTable {
   groups: Map<GroupId, Group> = Map(),
   pub readonly next_cursor: CursorId = 0,
   next_group: GroupId = 0,
+  // Every group has a cursor, so the peak of `group_of` does for all three Maps.
+  peak: Peak = Peak.new(),
 }
   claim every cursor: CursorId {
     if @group_of.get(cursor) is some(id) {
@@ -84,6 +87,14 @@ pub fn CursorTable.close(edit self, cursor: CursorId) {
   if group.members.is_empty() {
     @group_at.swap_remove(group.place)
     @groups.swap_remove(id)
+  } else if group.peak.should_shrink(group.members.size) {
+    group.members.shrink_to_fit()
+  }
+
+  if @peak.should_shrink(@group_of.size) {
+    @group_of.shrink_to_fit()
+    @group_at.shrink_to_fit()
+    @groups.shrink_to_fit()
   }
 }
 
