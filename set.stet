@@ -251,7 +251,11 @@ pub fn OrderedSet.close(edit self, cursor: Cursor) {
   @map.close(cursor)
 }
 
-pub fn OrderedSet.is_open(self, cursor: Cursor) -> Bool { @map.is_open(cursor) }
+pub fn OrderedSet.is_open(self, cursor: Cursor) -> Bool {
+  claim result == @map.is_open(cursor)
+
+  @map.is_open(cursor)
+}
 
 pub fn OrderedSet.key_at<K: Key + Copy>(self, cursor: Cursor) -> K? {
   require @is_open(cursor)
