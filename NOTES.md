@@ -14,6 +14,9 @@
   later cursor is taken for it. Putting the snapshot back with `=` can still give a new cursor the old
   one's identity, since the map is then the very value that it was. Only random ids would stop that,
   and every importer would have to grant the package `Random`. Is that worth it?
+- **Should saving maps inside maps be as cheap as it is for a `Map`?** It copies each inner map once for
+  every level above it, unless the caller freezes them (README.md, Costs). Avoiding that means writing
+  the map's format by hand, in place of handing over a `Map`, and giving up the proof about saving.
 
 ## Rules that must always hold
 1. My entries stay in the order I put them in. An insert, a move or a removal affects only the entry

@@ -89,6 +89,10 @@ adds amortized time that's logarithmic in the number of cursors. A `Str` that's 
 A map gives memory back once three quarters of its entries, or of its cursors, have gone. So it and its
 snapshots take memory in proportion to what it holds now, however large it has been.
 
+**Saving copies a map's values,** so maps inside maps are copied once for each level above them. A 2 MB
+document that was 200 levels deep took 3 s and 7.5 GB to save. If your documents nest deeply, or come
+from strangers, hold each inner map as a `Frozen<OrderedMap<K, V>>`. That one then took 10 ms and 26 MB.
+
 [bench/main.stet](bench/main.stet) times them. With a million Int keys, taken in order, a lookup or a
 move took about 20 ns, and an insert, a rename, a removal or a cursor's step took 70 to 100 ns.
 

@@ -1,5 +1,6 @@
 // A map's memory goes by what it holds now, and not by the most that it has ever held.
 
+import json { Json }
 import ordered { Cursor, OrderedMap }
 import sim
 
@@ -104,4 +105,24 @@ test "a crowd of cursors that leaves one on each entry leaves nothing else" {
   }
 
   expect_no_cost_of_history(map, cursors)
+}
+
+type Node = number(Int) | table(Frozen<OrderedMap<Text, Node>>)
+
+Node is Json
+
+// How many bytes it takes to save a large table that's inside `depth` others.
+fn saving_bytes(depth: Size) -> Int {
+  entries = List.filled_by(many, number => ("{number}", Node.number(number)))
+  var node = Node.table(Frozen.of(OrderedMap.of_pairs(entries)))
+  for _ in 0..depth {
+    node = Node.table(Frozen.of(OrderedMap.of_pairs([("inner", node)])))
+  }
+
+  sim.bytes_allocated(() => { _ = json.encode_deep(node) })
+}
+
+// README.md recommends this for deep documents.
+test "a frozen inner map isn't copied again for each level that's saved" {
+  expect saving_bytes(50) <= 2 * saving_bytes(0)
 }
