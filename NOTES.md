@@ -11,9 +11,16 @@
 - **What if an insert beside a key, or a rename, names a key that's taken?** It's refused, since going
   ahead would lose a value or move an entry.
 - **What does an undo do to a cursor that was opened after the snapshot?** `restore` closes it, and no
-  later cursor is taken for it. Putting the snapshot back with `=` can still give a new cursor the old
-  one's identity, since the map is then the very value that it was. Only random ids would stop that,
-  and every importer would have to grant the package `Random`. Is that worth it?
+  later cursor is taken for it.
+- **Should cursors have random ids?** Today they're numbered, so an old cursor can be taken for another,
+  and silently read or remove the wrong entry. That happens after an undo by `=`, in an inner map after
+  the outer one's `restore`, and when a cursor is used with another map, as the right map's might be
+  with a union. Only random ids would stop all three, and every importer would have to grant the
+  package `Random`. Is that worth it?
+- **Should a refused insert hand its value back?** It drops it, which loses a value that can't be
+  copied. Handing it back would change what every insert fails with.
+- **Should printing quote text, as a `Map` does?** It doesn't, so a set of one empty text prints as `{}`,
+  and a set of `"a, b"` prints as one of `"a"` and `"b"` does.
 - **Should saving maps inside maps be as cheap as it is for a `Map`?** It copies each inner map once for
   every level above it, unless the caller freezes them (README.md, Costs). Avoiding that means writing
   the map's format by hand, in place of handing over a `Map`, and giving up the proof about saving.
@@ -27,7 +34,8 @@
    with the next surviving one.
 5. A union keeps the left map's order, and then adds the right map's new keys in their own order.
 6. An edit that is refused changes nothing.
-7. A new cursor is never taken for an earlier one, even after `restore`.
+7. A new cursor is never taken for an earlier one, even after that map's own `restore`.
+8. A map and its snapshots take memory in proportion to the entries and open cursors that it has now.
 
 ## Other rules
 - Moving an entry beside itself, or renaming a key to itself, succeeds and changes nothing.

@@ -45,7 +45,8 @@ fn main() {
 
 - **The anchor always comes first,** so `move_before("a", "b")` reads "before a, put b".
 - An insert, a move or a rename that can't be done fails with a `Refusal`, and changes nothing. That's
-  `:missing_anchor`, `:missing_key` or `:duplicate_key`.
+  `:missing_anchor`, `:missing_key` or `:duplicate_key`. A refused insert drops the value that you gave
+  it, so ask `has` first if that can't be copied.
 - A union has the left map's keys and then the right map's new ones. For a shared key, the right value
   wins, unless you choose with `union_with`. If your `combine` fails, your map is as it was. `put_all` is
   a union in place.
@@ -78,7 +79,10 @@ A `Cursor` is a small plain value that you can store anywhere. It's on an entry,
 - **Put a snapshot back with `map.restore(snapshot)`, and not with `=`.** Both close the cursors that were
   opened since the snapshot. But after `=` the map has forgotten them, and a new cursor can be equal to
   one of them, which then seems open again. The same goes for assigning a record that holds the map.
-- Nothing ties a cursor to its map. With another map, it panics or names one of that map's cursors.
+- **`restore` puts inner maps back as `=` does.** If your values hold maps or sets, discard the cursors
+  that you opened on those since the snapshot.
+- Nothing ties a cursor to its map. With another map, it panics or silently names one of that map's
+  cursors. So don't use the right map's cursors with a combined map, which has only the left's.
 
 ## Costs
 
@@ -114,7 +118,7 @@ move took about 20 ns, and an insert, a rename, a removal or a cursor's step too
 - An edit is refused exactly when a key is missing or taken, with the `Refusal` for that, and then
   changes nothing.
 - `restore` brings back the snapshot's entries and cursors. A map never hands out the same cursor
-  twice, even across a `restore`.
+  twice, even across a call of its own `restore`.
 - Saving hands the format a `Map` with the same entries in the same order, and loading keeps the entries
   and the order of the `Map` that the format read.
 - A set of Text keeps the same rules for its keys and cursors, except that which `Refusal` it gives is
@@ -128,7 +132,8 @@ move took about 20 ns, and an insert, a rename, a removal or a cursor's step too
   and some of them fail.
 - The proofs take the standard library's claims about `Map`, `Set` and `List` as given. They don't cover
   the text or the bytes that a format writes and reads.
-- They don't cover a snapshot that's put back with `=`, or a cursor that's used with another map.
+- They don't cover a snapshot that's put back with `=` or by an outer map's `restore`, or a cursor that's
+  used with another map.
 
 **Only tested:**
 - What JSON and bytes write and read, against exact JSON at up to thousands of entries, and by a JSON

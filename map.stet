@@ -216,7 +216,7 @@ pub fn OrderedMap.clear(edit self) {
 // are then the snapshot's, so a cursor that was opened since is closed.
 //
 // Use this and not `=`, which would also make the map forget which cursors it has handed out, so
-// that a new one could be taken for an old one.
+// that a new one could be taken for an old one. Maps inside the values are put back as by `=`.
 pub fn OrderedMap.restore(edit self, take snapshot: OrderedMap<K, V>) {
   claim @order == (old snapshot).order and @keeps_cursors(old snapshot)
   claim every key: K { identical(@get(key), (old snapshot).get(key)) }
