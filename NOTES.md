@@ -1,24 +1,6 @@
 # Notes
 
 ## Open questions about the spec
-- **Whose value does a union keep for a key that both maps have?** The spec gives only the order.
-  The right map's value wins, as an update would, and the key keeps the left map's place.
-- **When is a cursor's "next surviving entry" decided?** At the removal. The cursor goes to the entry
-  that follows at that moment, and belongs to it from then on. It doesn't go back for an entry that
-  is later put in the gap, even one with the removed key.
-- **What if no entry follows?** The cursor is at the end, and stays there when entries are added.
-- **Does a cursor follow an entry that is moved?** Yes. Its "place" is its entry, and not a position.
-- **What if an insert beside a key, or a rename, names a key that's taken?** It's refused, since going
-  ahead would lose a value or move an entry.
-- **What does an undo do to a cursor that was opened after the snapshot?** `restore` closes it, and no
-  later cursor is taken for it.
-- **Should cursors have random ids?** Today they're numbered, so an old cursor can be taken for another,
-  and silently read or remove the wrong entry. That happens after an undo by `=`, in an inner map after
-  the outer one's `restore`, and when a cursor is used with another map, as the right map's might be
-  with a union. Only random ids would stop all three, and every importer would have to grant the
-  package `Random`. Is that worth it?
-- **Should a refused insert hand its value back?** It drops it, which loses a value that can't be
-  copied. Handing it back would change what every insert fails with.
 - **Should printing quote text, as a `Map` does?** It doesn't, so a set of one empty text prints as `{}`,
   and a set of `"a, b"` prints as one of `"a"` and `"b"` does.
 - **Should saving maps inside maps be as cheap as it is for a `Map`?** It copies each inner map once for
@@ -36,8 +18,17 @@
 6. An edit that is refused changes nothing.
 7. A new cursor is never taken for an earlier one, even after that map's own `restore`.
 8. A map and its snapshots take memory in proportion to the entries and open cursors that it has now.
+9. The package needs no rights from its importers. So cursors are numbered, and have no random ids.
 
 ## Other rules
+- For a key that both maps have, a union keeps the right map's value, in the left map's place.
+- A cursor's next surviving entry is decided at the removal. It belongs to that entry from then on, and
+  doesn't go back for one that is later put in the gap, even with the removed key.
+- A cursor with no entry to go to is at the end, and stays there when entries are added.
+- A cursor follows an entry that is moved.
+- An insert beside a key, or a rename, is refused if its new key is taken.
+- A refused insert drops its value.
+- `restore` closes the cursors that were opened after the snapshot.
 - Moving an entry beside itself, or renaming a key to itself, succeeds and changes nothing.
 - When an edit has two faults, a missing anchor is reported first, and a duplicate key last.
 - A key that's repeated in `of_pairs` has its first place and its last value. JSON that repeats a key is
