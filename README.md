@@ -141,7 +141,7 @@ move took about 20 ns, and an insert, a rename, a removal or a cursor's step too
 - A repeated key in `of_pairs` or `of`, `==`, printing, the order in which your closure is called, and
   what you're left with when `combine` fails.
 - The costs, by running a million entries and cursors through a built program under a time limit,
-  and a snapshot's memory, after random growing and shrinking.
+  and the memory of a map and of its snapshots, after random growing and shrinking.
 
 Tests also run random edits, combinations and cursors on the map and the set, and compare every answer
 and refusal with a plain list's. Another runs random undos and redos.

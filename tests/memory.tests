@@ -2,7 +2,9 @@
 
 import json { Json }
 import ordered { Cursor, OrderedMap }
+import runtime
 import sim
+import tasks
 
 type Numbers = OrderedMap<Int, Int>
 
@@ -105,6 +107,41 @@ test "a crowd of cursors that leaves one on each entry leaves nothing else" {
   }
 
   expect_no_cost_of_history(map, cursors)
+}
+
+// A copy has no spare room in its lists, so a snapshot doesn't show what the map itself holds. The
+// runtime counts that to the byte, but only for work that has a memory limit.
+fn with_memory_counted<E: Copy>(work: concurrent fn() fails E) {
+  tasks.isolated(limits: tasks.Limits { memory: 256 << 20 }, work)
+}
+
+fn memory_left() -> Int {
+  runtime.read(:memory_left) else panic("memory isn't being counted")
+}
+
+// How many bytes a map holds, going by what's freed when it's dropped.
+fn held_bytes(take map: Numbers) -> Int {
+  var maps = List<Numbers>()
+  maps.push(map)
+  before = memory_left()
+  maps.pop()
+  memory_left() - before
+}
+
+test "a map doesn't keep the room of entries that were removed" {
+  with_memory_counted(() => {
+    expect held_bytes(numbers(10_000)) >= 10_000 * 16  // The count sees the keys and the values.
+    expect held_bytes(numbers(10_000).intersection(numbers(1))) <= small_map_bytes
+  })
+}
+
+test "a map holds about the same whatever its history" (phases: [Phase; 4]) {
+  with_memory_counted(() => {
+    var map = numbers(many), cursors = List<Cursor>()
+    for phase in phases { run(edit map, edit cursors, phase) }
+    fresh_bytes = held_bytes(rebuilt(map, cursors))
+    expect held_bytes(take map) <= 8 * fresh_bytes + small_map_bytes
+  })
 }
 
 type Node = number(Int) | table(Frozen<OrderedMap<Text, Node>>)
