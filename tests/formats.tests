@@ -15,7 +15,21 @@ test "equality goes by keys, values and order, and not by history or cursors" {
 }
 
 test "maps and sets print in order" {
-  expect "{letters("ba")} {OrderedSet.of([2, 1])} {letters("")}" == `{b: 0, a: 1} {2, 1} {}`
+  expect "{letters("ba")} {OrderedSet.of([2, 1])} {letters("")}" == `{"b": 0, "a": 1} {2, 1} {}`
+}
+
+fn printed_set(keys: List<Text>) -> Text { "{OrderedSet.of(keys)}" }
+
+test "a set shows where each text ends" {
+  expect printed_set([""]) == `{""}` and printed_set([]) == `{}`
+  expect printed_set(["a, b"]) == `{"a, b"}` and printed_set(["a", "b"]) == `{"a", "b"}`
+}
+
+fn printed_with_value(value: Text) -> Text { "{OrderedMap<Text, Text>.of_pairs([("a", value)])}" }
+
+test "a map shows where each text ends" {
+  expect printed_with_value("1, b: 2") == `{"a": "1, b: 2"}`
+  expect printed_with_value("say \"hi\"\n") == `{"a": "say \"hi\"\n"}`
 }
 
 data Document { sections: OrderedMap<Text, OrderedMap<Text, Int>>, tags: OrderedSet<Text> }
@@ -44,7 +58,7 @@ type Node = number(Int) | table(OrderedMap<Text, Node>)
 test "a map can hold maps to any depth" {
   inner = Node.table(OrderedMap.of_pairs([("b", Node.number(1))]))
   outer = Node.table(OrderedMap.of_pairs([("a", inner)]))
-  expect outer != inner and "{outer}" == `table({a: table({b: number(1)})})`
+  expect outer != inner and "{outer}" == `table({"a": table({"b": number(1)})})`
 }
 
 test "any map reads back as it was written" (pairs: List<(Int, Text)>) {
