@@ -32,6 +32,34 @@ test "a map shows where each text ends" {
   expect printed_with_value("say \"hi\"\n") == `{"a": "say \"hi\"\n"}`
 }
 
+// Turns `Map { a, b }` into `{a, b}`, and the same for a Set.
+fn rebraced(printed: Str) -> Text {
+  inside = printed.cut('{').1?.strip_suffix("}") else panic("a collection prints in braces")
+  "\{" + inside.trim() + "}"
+}
+
+fn expect_prints_as_std<K: Key + Copy + Owned + Shown, V: Copy + Owned + Shown>(
+  pairs: List<(K, V)>,
+) {
+  keys = pairs.map(pair => pair.0)
+  expect "{OrderedMap.of_pairs(pairs)}" == rebraced("{Map.of_pairs(pairs)}")
+  expect "{OrderedSet.of(keys)}" == rebraced("{Set.of(keys)}")
+}
+
+type Label = distinct Text
+
+test "keys and values print as a Map's and a Set's do" (
+  texts: List<(Text, Text)>,
+  chars: List<(Char, Label)>,
+  numbers: List<(u8, F64)>,
+  compounds: List<((Int, Text?), List<Text>)>,
+) {
+  expect_prints_as_std(texts)
+  expect_prints_as_std(chars)
+  expect_prints_as_std(numbers)
+  expect_prints_as_std(compounds)
+}
+
 data Document { sections: OrderedMap<Text, OrderedMap<Text, Int>>, tags: OrderedSet<Text> }
 
 Document is Json, Bytes
