@@ -1,8 +1,6 @@
 # Notes
 
 ## Open questions about the spec
-- **Should printing quote text, as a `Map` does?** It doesn't, so a set of one empty text prints as `{}`,
-  and a set of `"a, b"` prints as one of `"a"` and `"b"` does.
 - **Should saving maps inside maps be as cheap as it is for a `Map`?** It copies each inner map once for
   every level above it, unless the caller freezes them (README.md, Costs). Avoiding that means writing
   the map's format by hand, in place of handing over a `Map`, and giving up the proof about saving.

@@ -52,6 +52,7 @@ fn main() {
   a union in place.
 - `==` compares the order too, and ignores cursors. JSON and other formats write a map as they do a
   `Map`, in order and without its cursors.
+- A map prints as `{"a": 1, "b": 2}`, with each key and value quoted and escaped as in a `Map`.
 - A key can be any type that a `Map` accepts, and a value needn't be copyable.
 
 `OrderedSet<K>` works the same way without the values. It has `of`, `add` and `add_all` in place of

@@ -18,12 +18,17 @@ OrderedMap<K: Key, V: Equal> is Equal {
 OrderedSet is Equal
 
 OrderedMap<K: Key + Shown, V: Shown> is Shown {
-  fn text(self) -> Text { braced(@iter().map(entry => "{entry.key}: {entry.value}")) }
+  fn text(self) -> Text {
+    braced(@iter().map(entry => "{as_item(entry.key)}: {as_item(entry.value)}"))
+  }
 }
 
 OrderedSet<K: Key + Shown> is Shown {
-  fn text(self) -> Text { braced(@iter().map(key => "{key}")) }
+  fn text(self) -> Text { braced(@iter().map(key => as_item(key))) }
 }
+
+// Prints a value as any of std's collections prints its items, which quotes and escapes text.
+fn as_item<T: Shown>(item: read T) -> Text { "{[item]}".trim_prefix("[").trim_suffix("]") }
 
 fn braced(items: [Text]) -> Text { "\{" + items.join(", ") + "}" }
 
