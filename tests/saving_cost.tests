@@ -44,3 +44,53 @@ test "a large table costs no more to save inside 50 others" {
   expect json_cost(deep) <= 2 * json_cost(alone)
   expect bytes_cost(deep) <= 2 * bytes_cost(alone)
 }
+
+// The ways that one map can be inside another.
+type Layer = by_text | by_number | by_pair | in_list | in_record | in_optional | in_plain_map
+
+type Part =
+  | numbers(OrderedMap<Text, Int>)
+  | by_text(OrderedMap<Text, Part>)
+  | by_number(OrderedMap<Int, Part>)
+  | by_pair(OrderedMap<(Int, Text), Part>)
+  | in_list(OrderedMap<Text, List<Part>>)
+  | in_record(OrderedMap<Text, Section>)
+  | in_optional(OrderedMap<Text, Part?>)
+  | in_plain_map(OrderedMap<Text, Map<Text, Part>>)
+
+data Section { body: Part }
+
+Part is Json, Bytes
+
+fn only<K: Key, V>(take key: K, take value: V) -> OrderedMap<K, V> {
+  OrderedMap.of_pairs([(key, value)])
+}
+
+fn layered(size: Size, layers: [Layer]) -> Part {
+  var part = Part.numbers(OrderedMap.of_pairs(List.filled_by(size, n => ("{n}", Int(n)))))
+  for layer in layers {
+    part = match layer {
+      :by_text => :by_text(only("a", part))
+      :by_number => :by_number(only(1, part))
+      :by_pair => :by_pair(only((1, "a"), part))
+      :in_list => :in_list(only("a", [part]))
+      :in_record => :in_record(only("a", Section { body: part }))
+      :in_optional => :in_optional(only("a", part))
+      :in_plain_map => :in_plain_map(only("a", Map.of_pairs([("a", part)])))
+    }
+  }
+
+  part
+}
+
+fn loading_cost(document: Part) -> Int {
+  written = json.encode_deep(document)
+  sim.bytes_allocated(() => { _ = json.decode<Part>(written) })
+}
+
+test "no way of nesting makes a table dearer to save or load" (layers: [Layer; 12]) {
+  (alone, deep) = (layered(500, []), layered(500, layers))
+  expect json_cost(deep) <= 2 * json_cost(alone)
+  expect bytes_cost(deep) <= 2 * bytes_cost(alone)
+  expect loading_cost(deep) <= 2 * loading_cost(alone)
+}
