@@ -1,0 +1,29 @@
+#!/bin/sh
+# Fails if a program builds that saves a map whose keys or values a format can't safely write.
+set -eu
+mkdir -p tmp
+status=0
+
+# The arguments are words from the error, the program's declarations, and the map's type arguments.
+refused() {
+  cat > tmp/unsavable.stet <<END
+import format
+import json { Json }
+import ordered { OrderedMap }
+$2
+fn main() { Console.print(json.encode(OrderedMap<$3>.new())) }
+END
+  if ! stet check tmp/unsavable.stet 2>&1 | grep "error: refused" | grep -qF "$1"; then
+    echo "saving an OrderedMap<$3> wasn't refused with \"$1\""
+    status=1
+  fi
+}
+
+refused "is recursive" "type Node is Json = leaf | table(OrderedMap<Text, Node>)" "Text, Node"
+refused "\`Point\` hasn't opted in" "data Point { x: Int }" "Text, Point"
+refused "null would mean both" "" "Text, Int??"
+refused "a Confidential value" "type Diary { text: Text }
+Diary is format.Confidential" "Text, Diary"
+refused "two different keys" "data Point { x: Int, y: Int = 0 }
+Point is Json { skip y }" "Point, Int"
+exit $status

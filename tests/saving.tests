@@ -1,0 +1,170 @@
+// An OrderedMap is written and read just as a Map with the same entries in the same order is.
+
+import arrays
+import bytes { Anywhere, Bytes }
+import json { Json }
+import ordered { OrderedMap }
+import time
+
+type Letters = OrderedMap<Text, Int>
+
+test "an edited map is saved and printed in its order, alone or inside another" {
+  var inner = Letters.of_pairs([("a", 1), ("b", 2), ("c", 3)])
+  inner.move_to_front("c")
+  inner.rename("a", "z")
+  expect json.encode(inner) == `{"c":3,"z":1,"b":2}`
+
+  var outer = OrderedMap<Text, Letters>.of_pairs([("p", inner), ("q", Letters.new())])
+  outer.move_to_front("q")
+  expect json.encode(outer) == `{"q":{},"p":{"c":3,"z":1,"b":2}}`
+  expect json.decode<OrderedMap<Text, Letters>>(json.encode(outer)) == outer
+  expect "{outer}" == `{"q": {}, "p": {"c": 3, "z": 1, "b": 2}}`
+}
+
+test "a map with Int keys is saved as a list of pairs" {
+  var map = OrderedMap<Int, Text>.of_pairs([(1, "x"), (2, "y")])
+  map.move_to_front(2)
+  expect json.encode(map) == `[[2,"y"],[1,"x"]]` and "{map}" == `{2: "y", 1: "x"}`
+}
+
+fn json_error<T: Json + Owned>(written: Str) -> Text? {
+  _ = json.decode<T>(written) catch e { return "{e}" }
+  none
+}
+
+fn expect_saved_as_a_map<K: Json + Bytes<Anywhere> + Key + Copy + Owned, V: Json + Bytes<Anywhere> + Equal + Copy + Owned>(
+  map: OrderedMap<K, V>,
+) {
+  plain = Map.of_pairs(map.pairs())
+  expect json.encode(map) == json.encode(plain) and bytes.encode(map) == bytes.encode(plain)
+  expect json.decode<OrderedMap<K, V>>(json.encode(plain)) == map
+  expect bytes.try_decode<OrderedMap<K, V>>(bytes.encode(plain)) == map
+}
+
+// Each of these makes the order differ from the one that the entries are stored in.
+type Action = put | remove | rename | move_before | insert_before
+type Pick = Int where 0 <= it < 5
+
+data Edit { action: Action, key: Pick, other: Pick }
+
+fn edited<K: Key + Copy, V: Copy>(entries: [(K, V); 5], edits: [Edit]) -> OrderedMap<K, V> {
+  var map = OrderedMap.of_pairs(copy entries[..3])
+  for change in edits {
+    (key, value) = entries[change.key]
+    other = entries[change.other].0
+    {
+      match change.action {
+        :put => map.put(key, value)
+        :remove => map.remove(key)
+        :rename => map.rename(key, other)
+        :move_before => map.move_before(other, key)
+        :insert_before => map.insert_before(other, key, value)
+      }
+    } catch _ {}  // A refused edit still leaves a map to save.
+  }
+
+  map
+}
+
+type Name = Text where it.size > 0
+type Color is Json, Bytes = red | green | blue
+data Point is Json, Bytes { x: Int, label: Text? }
+
+test "a map with keys that are written as text is saved as a Map is" (
+  texts: [(Text, Text); 5],
+  names: [(Name, Point); 5],
+  optionals: [(Text, Int?); 5],
+  days: [u16; 5],
+  edits: List<Edit>,
+) {
+  expect_saved_as_a_map(edited(texts, edits))
+  expect_saved_as_a_map(edited(names, edits))
+  expect_saved_as_a_map(edited(optionals, edits))
+  dates = arrays.map(days, day => (time.Date.from_day_number(Int(day)), day))
+  expect_saved_as_a_map(edited(dates, edits))
+}
+
+test "a map with any other keys is saved as a Map is" (
+  numbers: [(Int, u8); 5],
+  chars: [(Char, Bool); 5],
+  colors: [(Color, List<Point>); 5],
+  points: [(Point, Color); 5],
+  tuples: [((Int, Text), Text?); 5],
+  blobs: [(List<u8>, List<u8>); 5],
+  edits: List<Edit>,
+) {
+  expect_saved_as_a_map(edited(numbers, edits))
+  expect_saved_as_a_map(edited(chars, edits))
+  expect_saved_as_a_map(edited(colors, edits))
+  expect_saved_as_a_map(edited(points, edits))
+  expect_saved_as_a_map(edited(tuples, edits))
+  expect_saved_as_a_map(edited(blobs, edits))
+}
+
+test "bad JSON is refused in a Map's words" {
+  written = each(`{"a":1,"a":2}`, `{"a":"x"}`, `{"":1}`, `{"a":1`, "[[1,1],[1,2]]", "[[1]]", "null")
+  expect json_error<OrderedMap<Name, Int>>(written) is not none
+  expect json_error<OrderedMap<Name, Int>>(written) == json_error<Map<Name, Int>>(written)
+  expect json_error<OrderedMap<Int, Int>>(written) == json_error<Map<Int, Int>>(written)
+}
+
+type SmallByte = u8 where it < 4
+
+// The first byte says that there are `count` keys and values, and each of the rest is one of them.
+test "bytes are read or refused as a Map's are" (count: Pick, items: List<SmallByte>) {
+  written = [u8(96 + count)].list() + items.map(item => u8(item))
+  expected = bytes.try_decode<Map<Int, Bool>>(written).map(plain => (copy plain).into_list())
+  expect bytes.try_decode<OrderedMap<Int, Bool>>(written)?.pairs() == expected
+}
+
+type Node is Json, Bytes = leaf | table(OrderedMap<Text, Node>)
+type PlainNode is Json, Bytes = leaf | table(Map<Text, PlainNode>)
+
+// Whether JSON and bytes can be written for a document, and whether JSON of that depth is read.
+fn fits<T: Json + Bytes<Anywhere> + Owned>(document: T, depth: Size) -> (Bool, Bool, Bool) {
+  var out = List<u8>(), fits_bytes = true
+  bytes.encode_deep_to(document, edit out) catch _ { fits_bytes = false }
+  written = `{"table":{"a":`.repeat(depth) + `"leaf"` + "}}".repeat(depth)
+  fits_json = (json.encode_deep(document) catch _ { "" }) == written
+  (fits_json, fits_bytes, json.try_decode<T>(written) is not none)
+}
+
+test "maps can nest as deeply as Maps can, and no deeper" {
+  depth = each(254..=257)
+  var node = Node.leaf, plain = PlainNode.leaf
+  for _ in 0..depth {
+    node = :table(OrderedMap.of_pairs([("a", node)]))
+    plain = :table(Map.of_pairs([("a", plain)]))
+  }
+
+  is_allowed = depth < 256
+  expect fits(node, depth) == fits(plain, depth)
+  expect fits(node, depth) == (is_allowed, is_allowed, is_allowed)
+}
+
+data NoteV1 is Json, Bytes { text: Text }
+data Note { title: Text }
+data Folder { notes: OrderedMap<Text, Note>, folders: OrderedMap<Text, Folder> }
+
+Note is Json, Bytes {
+  version = 2
+  is_saved = true
+  fn upgrade(take old: NoteV1) -> Note { Note { title: old.text } }
+}
+
+Folder is Json, Bytes { is_saved = true }
+
+// Without its version, a Note would be read back as a NoteV1.
+test "a map of saved records is written with their versions" {
+  note = Note { title: "a" }
+  notes = OrderedMap<Text, Note>.of_pairs([("n", note)])
+  expect json.encode(notes) == `{"n":{"stet_version":2,"title":"a"}}`
+  expect json.decode<OrderedMap<Text, Note>>(`{"n":{"text":"a"}}`) == notes
+  expect_saved_as_a_map(notes)
+  expect_saved_as_a_map(OrderedMap<Note, Int>.of_pairs([(note, 1)]))
+  expect_saved_as_a_map(OrderedMap<Text, List<Note>>.of_pairs([("l", [note])]))
+  expect_saved_as_a_map(OrderedMap<Text, OrderedMap<Text, Note>>.of_pairs([("m", notes)]))
+
+  folders = OrderedMap<Text, Folder>.of_pairs([("f", Folder { notes, folders: OrderedMap.new() })])
+  expect json.encode_deep(folders) == `{"f":{"notes":` + json.encode(notes) + `,"folders":{}}}`
+}
