@@ -1,9 +1,11 @@
 # Notes
 
 ## Open questions about the spec
-- **Should saving maps inside maps be as cheap as it is for a `Map`?** It copies each inner map once for
-  every level above it, unless the caller freezes them (README.md, Costs). Avoiding that means writing
-  the map's format by hand, in place of handing over a `Map`, and giving up the proof about saving.
+- **Is cheap saving worth two kinds of type that no longer build?** The owner asked both for saving that
+  doesn't copy inner maps, and for every type to be saved as before. The first needs a format that's
+  written by hand, and Stet only lets its own library tell a format all that a `Map` tells it. So an
+  untagged variant can't hold a map directly, and one kind of map of versioned records can't be saved by
+  itself. Each is refused at build time, and README.md (Saving) has a way to write the same data.
 
 ## Rules that must always hold
 1. My entries stay in the order I put them in. An insert, a move or a removal affects only the entry
@@ -17,6 +19,8 @@
 7. A new cursor is never taken for an earlier one, even after that map's own `restore`.
 8. A map and its snapshots take memory in proportion to the entries and open cursors that it has now.
 9. The package needs no rights from its importers. So cursors are numbered, and have no random ids.
+10. What I save has my entries in my order, as a `Map` of them would be written, and loads back equal.
+11. The cost of saving goes by my document's size, and not by its depth.
 
 ## Other rules
 - For a key that both maps have, a union keeps the right map's value, in the left map's place.

@@ -50,8 +50,7 @@ fn main() {
 - A union has the left map's keys and then the right map's new ones. For a shared key, the right value
   wins, unless you choose with `union_with`. If your `combine` fails, your map is as it was. `put_all` is
   a union in place.
-- `==` compares the order too, and ignores cursors. JSON and other formats write a map as they do a
-  `Map`, in order and without its cursors.
+- `==` compares the order too, and ignores cursors.
 - A map prints as `{"a": 1, "b": 2}`, with each key and value quoted and escaped as in a `Map`.
 - A key can be any type that a `Map` accepts, and a value needn't be copyable.
 
@@ -85,6 +84,38 @@ A `Cursor` is a small plain value that you can store anywhere. It's on an entry,
 - Nothing ties a cursor to its map. With another map, it panics or silently names one of that map's
   cursors. So don't use the right map's cursors with a combined map, which has only the left's.
 
+## Saving
+
+JSON and other formats write and read a map as they do a `Map`, in order and without its cursors. But
+the map's format is written by hand, so Stet knows less about it than about a `Map`'s:
+
+- **A case of a variant with `tag = :untagged` can't hold a map directly.** That doesn't build. Put the
+  map in a type with a stand-in, which is then copied once for each level above it when it's saved:
+
+  ```stet
+  type Value = number(Int) | table(Table)
+  type Table { map: OrderedMap<Text, Value> }
+
+  Value is Json { tag = :untagged }
+
+  Table is StandIn {
+    fn stand_in(self) -> Map<Text, Value> { @map.stand_in() }
+
+    fn from_stand_in(take entries: Map<Text, Value>) -> Table? {
+      Table { map: try OrderedMap.from_stand_in(entries) }
+    }
+  }
+  ```
+- **An `OrderedMap<K, List<Folder>>` can't be saved by itself** if Folder says `is_saved = true` and there's
+  a map inside the values. The same goes for an optional, a `Frozen` or the like in the List's place.
+  That doesn't build either. Declare `type Folders = distinct List<Folder>`, and give it a line with
+  `is_saved = true`. As a record's field, such a map needs nothing.
+- If your program records its types in saved/, `stet check` can't compare a map's old format with its new
+  one. It asks you to vouch with `stet accept … :same` when this package's saving code changes, or a type
+  inside your map does, and you have to judge the second yourself.
+- A `casing` on your record's line isn't checked against the records inside its maps, so give those
+  their own lines.
+
 ## Costs
 
 An operation on one entry or cursor takes constant time on average. Removing an entry that has cursors
@@ -94,9 +125,8 @@ adds amortized time that's logarithmic in the number of cursors. A `Str` that's 
 A map gives memory back once three quarters of its entries, or of its cursors, have gone. So it and its
 snapshots take memory in proportion to what it holds now, however large it has been.
 
-**Saving copies a map's values,** so maps inside maps are copied once for each level above them. A 2 MB
-document that was 200 levels deep took 3 s and 7.5 GB to save. If your documents nest deeply, or come
-from strangers, hold each inner map as a `Frozen<OrderedMap<K, V>>`. That one then took 10 ms and 26 MB.
+Saving takes time and memory in proportion to the document's size, whatever its depth and its kinds of
+key. It copies each key once, and no value.
 
 [bench/main.stet](bench/main.stet) times them. With a million Int keys, taken in order, a lookup or a
 move took about 20 ns, and an insert, a rename, a removal or a cursor's step took 70 to 100 ns.
@@ -120,8 +150,8 @@ move took about 20 ns, and an insert, a rename, a removal or a cursor's step too
   changes nothing.
 - `restore` brings back the snapshot's entries and cursors. A map never hands out the same cursor
   twice, even across a call of its own `restore`.
-- Saving hands the format a `Map` with the same entries in the same order, and loading keeps the entries
-  and the order of the `Map` that the format read.
+- The `Map` that's built for saving has the same keys in the same order, each with a borrow of its value.
+  The map that's built on loading keeps the entries and the order of the `Map` that the format read.
 - A set of Text keeps the same rules for its keys and cursors, except that which `Refusal` it gives is
   only tested.
 
@@ -132,17 +162,19 @@ move took about 20 ns, and an insert, a rename, a removal or a cursor's step too
 - `retain` and `union_with` are proved for the closures that proved.stet passes. Those have no effects,
   and some of them fail.
 - The proofs take the standard library's claims about `Map`, `Set` and `List` as given. They don't cover
-  the text or the bytes that a format writes and reads.
+  passing a `Map` to or from a format, or the text or the bytes that it writes and reads.
 - They don't cover a snapshot that's put back with `=` or by an outer map's `restore`, or a cursor that's
   used with another map.
 
 **Only tested:**
 - What JSON and bytes write and read, against exact JSON at up to thousands of entries, and by a JSON
-  round trip of a million.
+  round trip of a million. After random edits, and for ten kinds of key, both are compared with a `Map`'s.
+  So are some bad inputs, the deepest nesting, and records' versions.
 - A repeated key in `of_pairs` or `of`, `==`, printing, the order in which your closure is called, and
   what you're left with when `combine` fails.
 - The costs, by running a million entries and cursors through a built program under a time limit,
-  and the memory of a map and of its snapshots, after random growing and shrinking.
+  and the memory of a map and of its snapshots, after random growing and shrinking. The memory that
+  saving and loading take is tested for maps that are nested in random ways.
 
 Tests also run random edits, combinations and cursors on the map and the set, and compare every answer
 and refusal with a plain list's. Another runs random undos and redos.

@@ -32,7 +32,8 @@ fn as_item<T: Shown>(item: read T) -> Text { "{[item]}".trim_prefix("[").trim_su
 
 fn braced(items: [Text]) -> Text { "\{" + items.join(", ") + "}" }
 
-// A Map that has had nothing removed is in insertion order, which formats keep both ways.
+// A Map that has had nothing removed is in insertion order, which formats keep both ways. They load
+// a map through `from_stand_in`, but `stand_in` copies every value, so saving.stet doesn't call it.
 pub OrderedMap<K: Key + Copy + Owned, V: Copy + Owned> is StandIn {
   fn stand_in(self) -> Map<K, V> {
     claim result.keys() == @order

@@ -3,11 +3,12 @@
 
 pub module
 
+import format { Coded, Format, Levels, Reader }
 import ./core/chain { Chain, Place, Slot, is_at, is_moved, landing }
 import ./core/cursor_table { CursorId, CursorTable }
 import ./core/peak { Peak }
 
-part map, walking, placing, cursors, combining, set, formats, proofs/trimming
+part map, walking, placing, cursors, combining, set, formats, saving, proofs/trimming
 
 // Why an edit was refused. A refused edit changes nothing.
 pub type Refusal =

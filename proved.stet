@@ -4,6 +4,7 @@
 // values to get wrong. So every public method must be called here too, on a Document that's named
 // `document` or on Tags that are named `tags`. test/proved_for_text.sh checks that.
 
+import json
 import ./ordered { Cursor, OrderedMap, OrderedSet }
 
 pub type Document = OrderedMap<Text, Text>
@@ -271,7 +272,7 @@ pub fn walk_backward(document: Document) -> List<(Text, Text)> {
   pairs
 }
 
-// What's handed to a format loads as the same entries, in the same order.
+// A Map with a map's entries, in its order, loads as the same entries in the same order.
 pub fn save_and_load(document: Document) -> Document? {
   claim result is some(loaded) and loaded.order == document.order
   claim result is some(loaded) and every key: Text { loaded.get(key) == document.get(key) }
@@ -320,7 +321,7 @@ pub fn call_the_rest(other: Document, key: Text, value: Text) {
   var document = Document.of_pairs([(key, value)])
   _ = (Document.new(), document.size(), document.is_empty(), document.has(key), document.get(key))
   _ = (document.first(), document.last())
-  _ = (document.keys(), document.values(), document.pairs())
+  _ = (document.keys(), document.values(), document.pairs(), json.encode(document))
   _ = (document.union(other), document.intersection(other), document.difference(other))
   _ = document.union_with(other, (name, ours, theirs) => "{name}: {ours}, {theirs}")
   document.put_all(other)

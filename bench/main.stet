@@ -1,7 +1,7 @@
 // Times each kind of operation on a large map, and checks the answers. The argument is the number
 // of entries.
 
-import json
+import json { Json }
 import ordered { OrderedMap }
 
 type Numbers = OrderedMap<Int, Int>
@@ -106,6 +106,16 @@ fn time_whole_maps(size: Size) {
   })
 }
 
+type Node is Json = numbers(Numbers) | table(OrderedMap<Text, Node>)
+
+fn time_nested_maps(size: Size) {
+  var node = Node.numbers(numbers(size))
+  for _ in 0..200 { node = :table(OrderedMap.of_pairs([("inner", node)])) }
+  timed("save and load, 200 maps deep", size, () => {
+    json.decode<Node>(json.encode_deep(node)) == node
+  })
+}
+
 fn main() -> u8 {
   size = if Env.args() is [argument] and argument.to_int() is some(n) and n > 0 {
     Size.of(n)
@@ -121,5 +131,6 @@ fn main() -> u8 {
   time_entries(entries)
   time_cursors(entries)
   time_whole_maps(entries)
+  time_nested_maps(entries)
   0
 }

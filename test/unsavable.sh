@@ -26,4 +26,6 @@ refused "a Confidential value" "type Diary { text: Text }
 Diary is format.Confidential" "Text, Diary"
 refused "two different keys" "data Point { x: Int, y: Int = 0 }
 Point is Json { skip y }" "Point, Int"
+refused "is_saved = true" "data Folder { sizes: OrderedMap<Text, Int> }
+Folder is Json { is_saved = true }" "Text, List<Folder>"
 exit $status

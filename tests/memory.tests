@@ -159,7 +159,6 @@ fn saving_bytes(depth: Size) -> Int {
   sim.bytes_allocated(() => { _ = json.encode_deep(node) })
 }
 
-// README.md recommends this for deep documents.
 test "a frozen inner map isn't copied again for each level that's saved" {
   expect saving_bytes(50) <= 2 * saving_bytes(0)
 }

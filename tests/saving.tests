@@ -168,3 +168,22 @@ test "a map of saved records is written with their versions" {
   folders = OrderedMap<Text, Folder>.of_pairs([("f", Folder { notes, folders: OrderedMap.new() })])
   expect json.encode_deep(folders) == `{"f":{"notes":` + json.encode(notes) + `,"folders":{}}}`
 }
+
+// README.md gives this way to hold a map in an untagged variant.
+type Value = number(Int) | table(Table)
+type Table { map: OrderedMap<Text, Value> }
+
+Value is Json { tag = :untagged }
+
+Table is StandIn {
+  fn stand_in(self) -> Map<Text, Value> { @map.stand_in() }
+
+  fn from_stand_in(take entries: Map<Text, Value>) -> Table? {
+    Table { map: try OrderedMap.from_stand_in(entries) }
+  }
+}
+
+test "an untagged variant can hold a map through its stand-in" {
+  written = `{"b":1,"a":{"d":2,"c":{}}}`
+  expect json.encode_deep(json.decode<Value>(written)) == written
+}
