@@ -106,8 +106,8 @@ the map's format is written by hand, so Stet knows less about it than about a `M
     }
   }
   ```
-- **An `OrderedMap<K, List<Folder>>` can't be saved by itself** if Folder says `is_saved = true` and there's
-  a map inside the values. The same goes for an optional, a `Frozen` or the like in the List's place.
+- **An `OrderedMap<K, List<Folder>>` can't be saved by itself** if Folder says `is_saved = true` and
+  there's a map inside the values. The same goes with an optional or a `Frozen` in the List's place.
   That doesn't build either. Declare `type Folders = distinct List<Folder>`, and give it a line with
   `is_saved = true`. As a record's field, such a map needs nothing.
 - If your program records its types in saved/, `stet check` can't compare a map's old format with its new
@@ -168,7 +168,7 @@ move took about 20 ns, and an insert, a rename, a removal or a cursor's step too
 
 **Only tested:**
 - What JSON and bytes write and read, against exact JSON at up to thousands of entries, and by a JSON
-  round trip of a million. After random edits, and for ten kinds of key, both are compared with a `Map`'s.
+  round trip of a million. After random edits, and for nine kinds of key, both are compared with a `Map`'s.
   So are some bad inputs, the deepest nesting, and records' versions.
 - A repeated key in `of_pairs` or `of`, `==`, printing, the order in which your closure is called, and
   what you're left with when `combine` fails.
