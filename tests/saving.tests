@@ -1,6 +1,5 @@
 // An OrderedMap is written and read just as a Map with the same entries in the same order is.
 
-import arrays
 import bytes { Anywhere, Bytes }
 import json { Json }
 import ordered { OrderedMap }
@@ -47,7 +46,7 @@ type Pick = Int where 0 <= it < 5
 
 data Edit { action: Action, key: Pick, other: Pick }
 
-fn edited<K: Key + Copy, V: Copy>(entries: [(K, V); 5], edits: [Edit]) -> OrderedMap<K, V> {
+fn edited<K: Key + Copy, V: Copy>(entries: [(K, V)], edits: [Edit]) -> OrderedMap<K, V> {
   var map = OrderedMap.of_pairs(copy entries[..3])
   for change in edits {
     (key, value) = entries[change.key]
@@ -80,7 +79,7 @@ test "a map with keys that are written as text is saved as a Map is" (
   expect_saved_as_a_map(edited(texts, edits))
   expect_saved_as_a_map(edited(names, edits))
   expect_saved_as_a_map(edited(optionals, edits))
-  dates = arrays.map(days, day => (time.Date.from_day_number(Int(day)), day))
+  dates = days.map(day => (time.Date.from_day_number(Int(day)), day))
   expect_saved_as_a_map(edited(dates, edits))
 }
 
