@@ -1,11 +1,9 @@
 # Notes
 
 ## Open questions about the spec
-- **Is cheap saving worth two kinds of type that no longer build?** The owner asked both for saving that
-  doesn't copy inner maps, and for every type to be saved as before. The first needs a format that's
-  written by hand, and Stet only lets its own library tell a format all that a `Map` tells it. So an
-  untagged variant can't hold a map directly, and one kind of map of versioned records can't be saved by
-  itself. Each is refused at build time, and README.md (Saving) has a way to write the same data.
+- **What limit should a map have that's loaded straight into a type with a history?** The owner gives the
+  limit, and the history is never saved, so a file can't tell it. But what's saved has to load back. For
+  now such a map keeps every step, which loses no undo. README.md says how to give it a limit.
 
 ## Rules that must always hold
 1. My entries stay in the order I put them in. An insert, a move or a removal affects only the entry
@@ -18,9 +16,15 @@
 6. An edit that is refused changes nothing.
 7. A new cursor is never taken for an earlier one, even after that map's own `restore`.
 8. A map and its snapshots take memory in proportion to the entries and open cursors that it has now.
+   A history adds only the steps that it still keeps.
 9. The package needs no rights from its importers. So cursors are numbered, and have no random ids.
 10. What I save has my entries in my order, as a `Map` of them would be written, and loads back equal.
-11. The cost of saving goes by my document's size, and not by its depth.
+11. The cost of saving goes by my document's size, and not by its depth. So does the cost of loading and
+    saving JSON with no tags, in README.md's way.
+12. Undo and cancel give back exactly the entries, values and order that I had before the step, and redo
+    those that I had after it. There's no way to change an entry that the history misses.
+13. Keeping, undoing and redoing a step cost memory and time by what it changed, and not by my map's size.
+14. A map that isn't modified has exactly the entries, values and order that I last marked as saved.
 
 ## Other rules
 - For a key that both maps have, a union keeps the right map's value, in the left map's place.
@@ -38,3 +42,19 @@
 - An intersection or a difference keeps the left map's order and values.
 - A combined map has the left map's cursors, and none of the right's.
 - `clear` leaves cursors open, at the end.
+- For the sake of cheap saving, the two kinds of type in README.md (Saving) are refused at build time.
+- A map with a history gives a plain map's answers and refusals, and has no `restore`.
+- An edit that writes no value, and leaves the keys and their order as they were, isn't recorded. Writing
+  a value is recorded even if it's equal to the old one.
+- An `update` whose closure fails changes nothing, and isn't recorded. What a `retain` removed before its
+  closure failed stays removed, and is recorded.
+- Ending a step discards what could have been redone, and forgets the oldest step if that passes the
+  limit. With no recorded edits it does nothing.
+- Cancel leaves undo and redo as they were before the open step. While that has edits, there's nothing to
+  redo. Undo and marking as saved end it first.
+- With a limit of 0, the open step can be canceled, and nothing can be undone.
+- A map is modified unless it's at the latest mark with no open edits, whatever its entries are. The start
+  is marked at first.
+- Undo and cancel move cursors as reversing the edits one at a time would, last first, and redo as making
+  them again would. None opens or closes a cursor, and a cursor's own movements aren't recorded.
+- The history is never saved, printed or compared. A copy has its own, equal history.
