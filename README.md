@@ -89,23 +89,8 @@ A `Cursor` is a small plain value that you can store anywhere. It's on an entry,
 JSON and other formats write and read a map as they do a `Map`, in order and without its cursors. But
 the map's format is written by hand, so Stet knows less about it than about a `Map`'s:
 
-- **A case of a variant with `tag = :untagged` can't hold a map directly.** That doesn't build. Put the
-  map in a type with a stand-in, which is then copied once for each level above it when it's saved:
-
-  ```stet
-  type Value = number(Int) | table(Table)
-  type Table { map: OrderedMap<Text, Value> }
-
-  Value is Json { tag = :untagged }
-
-  Table is StandIn {
-    fn stand_in(self) -> Map<Text, Value> { @map.stand_in() }
-
-    fn from_stand_in(take entries: Map<Text, Value>) -> Table? {
-      Table { map: try OrderedMap.from_stand_in(entries) }
-    }
-  }
-  ```
+- **A case of a variant with `tag = :untagged` can't hold a map directly.** That doesn't build. Write the
+  variant's format by hand, as in the next section.
 - **An `OrderedMap<K, List<Folder>>` can't be saved by itself** if Folder says `is_saved = true` and
   there's a map inside the values. The same goes with an optional or a `Frozen` in the List's place.
   That doesn't build either. Declare `type Folders = distinct List<Folder>`, and give it a line with
@@ -115,6 +100,69 @@ the map's format is written by hand, so Stet knows less about it than about a `M
   inside your map does, and you have to judge the second yourself.
 - A `casing` on your record's line isn't checked against the records inside its maps, so give those
   their own lines.
+
+### Any JSON document
+
+Copy this type into your program. Load it with `json.decode<Value>(text)`, and save it with
+`json.encode_deep(value)`. Each object is a map that you can edit, and no number is rounded. Loading and
+saving cost the same however deep a value is. Both refuse more than 256 levels, as they do for any type.
+
+```stet
+import format { Coded, Kind, Levels, Reader }
+import json { Json }
+import ordered { OrderedMap }
+
+type Value =
+  | null
+  | boolean(Bool)
+  | number(json.Number)
+  | text(Text)
+  | list(List<Value>)
+  | object(OrderedMap<Text, Value>)
+
+Value is Json {
+  null = :any
+
+  fn features() -> format.Features { format.Features { nests: true } }
+
+  fn put_to(self, edit out: json.Out, depth: Levels) {
+    if depth == 0 { return out.too_far() }
+    match self {
+      :null => out.put_null()
+      :boolean(flag) => write(flag, edit out, depth - 1)
+      :number(number) => write(number, edit out, depth - 1)
+      :text(text) => write(text, edit out, depth - 1)
+      :list(items) => write(items, edit out, depth - 1)
+      :object(map) => write(map, edit out, depth - 1)
+    }
+  }
+
+  fn get_from<I: Reader of json.In>(edit input: I, depth: Levels) -> Value? {
+    if depth == 0 {
+      input.unfit(:too_deep)
+      return none
+    }
+
+    if input.is_null() { return Value.null }
+    match Kind.all[try input.case_by_kind([0, 1, 2, 3, 4], Kind.all)] {
+      :boolean => :boolean(try load<Bool, I>(edit input, depth - 1))
+      :number => :number(try load<json.Number, I>(edit input, depth - 1))
+      :string => :text(try load<Text, I>(edit input, depth - 1))
+      :list => :list(try load<List<Value>, I>(edit input, depth - 1))
+      :map => :object(try load<OrderedMap<Text, Value>, I>(edit input, depth - 1))
+    }
+  }
+}
+
+fn write<T: Json>(value: T, edit out: json.Out, depth: Levels) { value.put_to(edit out, depth) }
+
+fn load<T: Json, I: Reader of json.In>(edit input: I, depth: Levels) -> T? {
+  T.get_from(edit input, depth)
+}
+```
+
+Don't wrap the map in a type with a stand-in instead. That builds, but saving then copies each map once
+for every level above it.
 
 ## Costs
 
@@ -170,6 +218,9 @@ move took about 20 ns, and an insert, a rename, a removal or a cursor's step too
 - What JSON and bytes write and read, against exact JSON at up to thousands of entries, and by a JSON
   round trip of a million. After random edits, and for nine kinds of key, both are compared with a `Map`'s.
   So are some bad inputs, the deepest nesting, and records' versions.
+- The type for any JSON document, with each kind of value, bad input, the deepest nesting, and the memory
+  that 100,000 numbers take inside 50 objects. [test/readme.sh](test/readme.sh) fails if the tested code
+  isn't the code above.
 - A repeated key in `of_pairs` or `of`, `==`, printing, the order in which your closure is called, and
   what you're left with when `combine` fails.
 - The costs, by running a million entries and cursors through a built program under a time limit,

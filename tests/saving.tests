@@ -168,7 +168,7 @@ test "a map of saved records is written with their versions" {
   expect json.encode_deep(folders) == `{"f":{"notes":` + json.encode(notes) + `,"folders":{}}}`
 }
 
-// README.md gives this way to hold a map in an untagged variant.
+// An untagged variant can hold a map this way too, though it's dear to save when it's deep.
 type Value = number(Int) | table(Table)
 type Table { map: OrderedMap<Text, Value> }
 
