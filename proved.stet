@@ -370,3 +370,6 @@ pub fn call_the_set(other: Tags, key: Text, anchor: Text) {
   tags.clear()
   tags.restore(other)
 }
+
+// Calls the methods of a map with a history.
+pub fn call_the_history(document: Document) { _ = document.with_history() }

@@ -1,0 +1,48 @@
+import ordered { OrderedMap, UndoableMap }
+
+type Draft = UndoableMap<Text, Int>
+
+// Makes a map with a key for each letter, whose values count from 1.
+fn counted(keys: Str) -> Draft {
+  var map = OrderedMap<Text, Int>.new()
+  for index, letter in keys.char_list() { map.put("{letter}", index + 1) }
+  map.with_history()
+}
+
+fn listed(draft: Draft) -> Text {
+  draft.iter().map(entry => "{entry.key} {entry.value}").join(", ")
+}
+
+test "cancel takes back every edit of the open step" {
+  var draft = counted("abc")
+  expect draft.put("a", 9) == 1 and draft.put("d", 4) is none and draft.remove("b") == 2
+  draft.rename("c", "b")
+  draft.insert_before("a", "e", 5)
+  draft.insert_after("a", "f", 6)
+  expect listed(draft) == "e 5, a 9, f 6, b 3, d 4"
+  draft.move_to_front("d")
+  draft.move_to_back("e")
+  draft.move_before("a", "b")
+  draft.move_after("d", "f")
+  expect listed(draft) == "d 4, f 6, b 3, a 9, e 5"
+  draft.cancel_step()
+  expect listed(draft) == "a 1, b 2, c 3"
+}
+
+test "the plain map comes back with its open edits and its cursors" {
+  var map = OrderedMap<Text, Int>.of_pairs([("a", 1), ("b", 2)])
+  cursor = try map.cursor_at("b")
+  var draft = map.with_history()
+  draft.rename("b", "x")
+  plain = draft.without_history()
+  expect plain.pairs() == [("a", 1), ("x", 2)] and plain.key_at(cursor) == "x"
+}
+
+test "keys and values may be borrowed" {
+  line: Text = "a=1"
+  var draft = OrderedMap<Str, Str>.of_pairs([(line[..1], line[2..])]).with_history()
+  draft.rename("a", "b")
+  expect draft.remove("b") == "1"
+  draft.cancel_step()
+  expect draft.keys() == ["a"] and draft.get("a") == "1"
+}
