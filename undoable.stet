@@ -1,4 +1,4 @@
-// A map with a history, and reading it.
+// A map with a history, with its lookups, walks and cursors.
 
 part of ordered
 
@@ -28,7 +28,8 @@ pub fn UndoableMap.is_empty(self) -> Bool { @map.is_empty() }
 
 pub fn UndoableMap.has(self, key: K) -> Bool { @map.has(key) }
 
-// The value can only be read, or the history would miss a change to it.
+// The value can only be read, or the history would miss a change to it. To change it, call
+// `update`.
 pub fn UndoableMap.get(self, key: K) -> read V? {
   from self
 
@@ -48,6 +49,47 @@ pub fn UndoableMap.keys(self) -> List<K> { @map.keys() }
 pub fn UndoableMap.values(self) -> List<V> { @map.values() }
 
 pub fn UndoableMap.pairs(self) -> List<(K, V)> { @map.pairs() }
+
+pub fn UndoableMap.cursor_at_start(edit self) -> Cursor { @map.cursor_at_start() }
+
+pub fn UndoableMap.cursor_at_end(edit self) -> Cursor { @map.cursor_at_end() }
+
+pub fn UndoableMap.cursor_at(edit self, key: K) -> Cursor? { @map.cursor_at(key) }
+
+pub fn UndoableMap.close(edit self, cursor: Cursor) { @map.close(cursor) }
+
+pub fn UndoableMap.is_open(self, cursor: Cursor) -> Bool { @map.is_open(cursor) }
+
+pub fn UndoableMap.key_at(self, cursor: Cursor) -> K? {
+  require @is_open(cursor)
+
+  @map.key_at(cursor)
+}
+
+// The value can only be read. To change it, call `update_at`.
+pub fn UndoableMap.value_at(self, cursor: Cursor) -> read V? {
+  require @is_open(cursor)
+
+  @map.value_at(cursor)
+}
+
+pub fn UndoableMap.advance(edit self, cursor: Cursor) -> ignorable Bool {
+  require @is_open(cursor)
+
+  @map.advance(cursor)
+}
+
+pub fn UndoableMap.retreat(edit self, cursor: Cursor) -> ignorable Bool {
+  require @is_open(cursor)
+
+  @map.retreat(cursor)
+}
+
+pub fn UndoableMap.seek(edit self, cursor: Cursor, key: K) fails Refusal {
+  require @is_open(cursor)
+
+  @map.seek(cursor, key)
+}
 
 // Every edit changes the entries through this, so the history misses none.
 fn UndoableMap.make(edit self, take change: Change<K, V>) { @open.push(@map.apply(change)) }

@@ -46,3 +46,44 @@ test "keys and values may be borrowed" {
   draft.cancel_step()
   expect draft.keys() == ["a"] and draft.get("a") == "1"
 }
+
+test "cancel takes back edits to many entries, and those that are made through a cursor" {
+  var draft = counted("abcde")
+  cursor = try draft.cursor_at("b")
+  expect draft.update("a", value => { value += 10 }) and not draft.update("q", _ => {})
+  expect draft.update_at(cursor, value => { value *= 7 }) and draft.value_at(cursor) == 14
+  expect draft.get_copy_or_insert("c", 9) == 3 and draft.get_copy_or_insert("f", 4) == 4
+  draft.update_or_insert("f", 0, value => { value += 2 })
+  draft.insert_at(cursor, "g", 7)
+  expect draft.remove_at(cursor) == ("b", 14) and draft.key_at(cursor) == "c"
+  expect draft.pop_first() == ("a", 11) and draft.pop_last() == ("f", 6)
+  draft.retain((_, value) => value != 4)
+  draft.put_all(OrderedMap.of_pairs([("h", 8), ("c", 0)]))
+  expect listed(draft) == "g 7, c 0, e 5, h 8"
+  if each(false, true) { draft.clear() }
+  draft.cancel_step()
+  expect listed(draft) == "a 1, b 2, c 3, d 4, e 5" and draft.is_open(cursor)
+}
+
+data Stop {}
+
+fn spoil(edit value: Int) {
+  value = 9
+  fail Stop {}
+}
+
+test "an update that fails changes nothing" {
+  var draft = counted("a")
+  expect draft.update("a", spoil) fails Stop {}
+  expect draft.update_at(draft.cursor_at_start(), spoil) fails Stop {}
+  expect draft.update_or_insert(each("a", "b"), 0, spoil) fails Stop {}
+  expect listed(draft) == "a 1"
+}
+
+test "what a retain removed before it failed can be taken back" {
+  var draft = counted("abc")
+  expect draft.retain((key, _) => if key == "c" { fail Stop {} } else { false }) fails Stop {}
+  expect listed(draft) == "c 3"
+  draft.cancel_step()
+  expect listed(draft) == "a 1, b 2, c 3"
+}
