@@ -11,6 +11,9 @@ type Change<K, V> =
   | rename(key: K, new_key: K)
   | move(key: K, next: K?)
 
+// A stack of changes, whose last is the first to apply.
+type Step<K, V> = List<Change<K, V>>
+
 // Makes a change, and returns the one that takes it back. Values pass between the map and the
 // changes without being copied. This panics if the map would refuse the change.
 fn OrderedMap.apply<K: Key + Copy, V>(edit self, take change: Change<K, V>) -> Change<K, V> {
@@ -41,16 +44,13 @@ fn OrderedMap.apply<K: Key + Copy, V>(edit self, take change: Change<K, V>) -> C
   }
 }
 
-// Takes back a step, which is the changes that reverse some edits, in the order of those edits.
-// Returns the step that makes them again.
-fn OrderedMap.take_back<K: Key + Copy, V>(
-  edit self,
-  take step: List<Change<K, V>>,
-) -> List<Change<K, V>> {
-  var opposite = List<Change<K, V>>()
+// Applies a step's changes, last first, and leaves in it those that take them back. So one call
+// undoes it, and the next redoes it.
+fn OrderedMap.flip<K: Key + Copy, V>(edit self, edit step: Step<K, V>) {
+  var opposite = Step<K, V>()
   opposite.reserve(step.size)
   while step.pop() is some(change) { opposite.push(@apply(change)) }
-  opposite
+  step = opposite
 }
 
 fn OrderedMap.known_slot(self, key: K) -> Slot { @slot_of(key) else panic("a change fits its map") }

@@ -7,20 +7,25 @@ part of ordered
 pub type UndoableMap<K: Key + Copy, V: Copy> {
   // The entries and the cursors, for anything that reads a plain map.
   pub readonly map: OrderedMap<K, V>,
-  // What takes back each edit of the open step.
-  open: List<Change<K, V>>,
+  // What takes back each edit since the last step ended.
+  open: Step<K, V>,
+  // The steps that have ended, oldest first. The first `done` can be undone, and the rest redone.
+  steps: Deque<Step<K, V>>,
+  done: Size,
+  limit: Size,
+  peak: Peak,
 }
 
-// Gives this map a history. Its cursors stay open.
-pub fn OrderedMap.with_history<K: Key + Copy, V: Copy>(take self) -> UndoableMap<K, V> {
-  UndoableMap { map: self, open: [] }
+// Gives this map a history, which keeps at most `limit` steps. Its cursors stay open.
+pub fn OrderedMap.with_history<K: Key + Copy, V: Copy>(
+  take self,
+  limit: Size,
+) -> UndoableMap<K, V> {
+  UndoableMap { map: self, open: [], steps: Deque(), done: 0, limit, peak: Peak.new() }
 }
 
 // Drops the history, and returns the map as it is now, with its cursors.
 pub fn UndoableMap.without_history(take self) -> OrderedMap<K, V> { take @map }
-
-// Takes back the open step's edits.
-pub fn UndoableMap.cancel_step(edit self) { _ = @map.take_back(replace(edit @open, [])) }
 
 pub fn UndoableMap.size(self) -> Size { @map.size() }
 

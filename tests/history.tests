@@ -3,10 +3,10 @@ import ordered { OrderedMap, UndoableMap }
 type Draft = UndoableMap<Text, Int>
 
 // Makes a map with a key for each letter, whose values count from 1.
-fn counted(keys: Str) -> Draft {
+fn counted(keys: Str, limit: Size = 100) -> Draft {
   var map = OrderedMap<Text, Int>.new()
   for index, letter in keys.char_list() { map.put("{letter}", index + 1) }
-  map.with_history()
+  map.with_history(limit)
 }
 
 fn listed(draft: Draft) -> Text {
@@ -32,7 +32,7 @@ test "cancel takes back every edit of the open step" {
 test "the plain map comes back with its open edits and its cursors" {
   var map = OrderedMap<Text, Int>.of_pairs([("a", 1), ("b", 2)])
   cursor = try map.cursor_at("b")
-  var draft = map.with_history()
+  var draft = map.with_history(100)
   draft.rename("b", "x")
   plain = draft.without_history()
   expect plain.pairs() == [("a", 1), ("x", 2)] and plain.key_at(cursor) == "x"
@@ -40,7 +40,7 @@ test "the plain map comes back with its open edits and its cursors" {
 
 test "keys and values may be borrowed" {
   line: Text = "a=1"
-  var draft = OrderedMap<Str, Str>.of_pairs([(line[..1], line[2..])]).with_history()
+  var draft = OrderedMap<Str, Str>.of_pairs([(line[..1], line[2..])]).with_history(100)
   draft.rename("a", "b")
   expect draft.remove("b") == "1"
   draft.cancel_step()
@@ -86,4 +86,78 @@ test "what a retain removed before it failed can be taken back" {
   expect listed(draft) == "c 3"
   draft.cancel_step()
   expect listed(draft) == "a 1, b 2, c 3"
+}
+
+test "undo ends the open step and takes steps back, and redo makes them again" {
+  var draft = counted("abc")
+  draft.rename("b", "x")
+  draft.update("x", value => { value += 18 })
+  draft.move_to_front("c")
+  draft.end_step()
+  draft.remove("a")
+  draft.insert_after("c", "d", 4)
+  expect draft.undo() and listed(draft) == "c 3, a 1, x 20"
+  expect draft.undo() and listed(draft) == "a 1, b 2, c 3"
+  expect not draft.can_undo() and not draft.undo()
+  expect draft.redo() and draft.redo() and listed(draft) == "c 3, d 4, x 20"
+  expect not draft.can_redo() and not draft.redo()
+}
+
+test "edits to many entries are undone, and are redone without calling the closure" {
+  var draft = counted("abcd"), calls = 0
+  draft.retain((_, value) => {
+    calls += 1
+    value % 2 == 0
+  })
+
+  draft.end_step()
+  draft.put_all(OrderedMap.of_pairs([("e", 5), ("b", 9)]))
+  draft.end_step()
+  draft.clear()
+  draft.end_step()
+  expect draft.is_empty()
+  expect draft.undo() and listed(draft) == "b 9, d 4, e 5"
+  expect draft.undo() and listed(draft) == "b 2, d 4"
+  expect draft.undo() and listed(draft) == "a 1, b 2, c 3, d 4"
+  expect draft.redo() and listed(draft) == "b 2, d 4" and calls == 4
+}
+
+test "cursors move as if the edits were reversed one at a time, and then made again" {
+  var draft = counted("abc")
+  p = try draft.cursor_at("b")
+  draft.remove("b")
+  draft.insert_before("c", "n", 9)
+  draft.rename("c", "z")
+  draft.end_step()
+  q = try draft.cursor_at("n")
+  expect draft.undo() and listed(draft) == "a 1, b 2, c 3"
+  expect draft.is_open(p) and draft.is_open(q) and draft.key_at(p) == "c" and draft.key_at(q) == "c"
+  expect draft.redo() and listed(draft) == "a 1, n 9, z 3"
+  expect draft.key_at(p) == "z" and draft.key_at(q) == "z"
+}
+
+test "with a limit of 0, the open step can be canceled, and nothing can be undone" {
+  var draft = counted("a", 0)
+  draft.put("b", 2)
+  draft.cancel_step()
+  draft.put("c", 3)
+  expect not draft.can_undo() and not draft.undo() and not draft.redo()
+  draft.cancel_step()
+  expect listed(draft) == "a 1, c 3"
+}
+
+test "a copy has its own, equal history" {
+  var draft = counted("a")
+  draft.put("b", 2)
+  draft.end_step()
+  draft.put("c", 3)
+  draft.undo()
+  draft.put("d", 4)
+  var other = copy draft
+  draft.end_step()
+  expect draft.undo() and draft.undo() and listed(draft) == "a 1"
+  expect listed(other) == "a 1, b 2, d 4"
+  other.cancel_step()
+  expect other.redo() and listed(other) == "a 1, b 2, c 3"
+  expect other.undo() and other.undo() and listed(other) == "a 1"
 }
