@@ -1,4 +1,4 @@
-// Gathering a map's edits in steps, and undoing and redoing those.
+// Gathering a map's edits in steps, undoing and redoing those, and telling whether it's saved.
 
 part of ordered
 
@@ -9,7 +9,12 @@ pub fn UndoableMap.end_step(edit self) {
   @discard_redo()
   @open.shrink_to_fit()
   @steps.push_back(replace(edit @open, []))
-  if @done < @limit { @done += 1 } else { @steps.pop_front() }
+  if @done < @limit {
+    @done += 1
+  } else {
+    @steps.pop_front()
+    @mark = if @mark is some(at) { Size.of(at - 1) } else { none }
+  }
 }
 
 // Takes back the open step's edits, and leaves undo and redo as they were before it.
@@ -41,7 +46,17 @@ pub fn UndoableMap.can_undo(self) -> Bool { @done > 0 or (not @open.is_empty() a
 // Whether `redo` would return true.
 pub fn UndoableMap.can_redo(self) -> Bool { @open.is_empty() and @done < @steps.size }
 
+// Ends the open step, and marks that point in the history.
+pub fn UndoableMap.mark_saved(edit self) {
+  @end_step()
+  @mark = @done
+}
+
+// Returns true unless the map is at the latest mark with no open edits. It doesn't compare entries.
+pub fn UndoableMap.is_modified(self) -> Bool { not @open.is_empty() or @mark != @done }
+
 fn UndoableMap.discard_redo(edit self) {
+  if @mark is some(at) and at > @done { @mark = none }
   while @steps.size > @done {
     @steps.pop_back()
     if @peak.should_shrink(@steps.size) { @steps.shrink_to_fit() }

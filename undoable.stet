@@ -12,16 +12,19 @@ pub type UndoableMap<K: Key + Copy, V: Copy> {
   // The steps that have ended, oldest first. The first `done` can be undone, and the rest redone.
   steps: Deque<Step<K, V>>,
   done: Size,
+  // What `done` is at the latest mark, or none if no undo or redo can get back there.
+  mark: Size?,
   limit: Size,
   peak: Peak,
 }
 
-// Gives this map a history, which keeps at most `limit` steps. Its cursors stay open.
+// Gives this map a history, which keeps at most `limit` steps. It starts marked as saved, and its
+// cursors stay open.
 pub fn OrderedMap.with_history<K: Key + Copy, V: Copy>(
   take self,
   limit: Size,
 ) -> UndoableMap<K, V> {
-  UndoableMap { map: self, open: [], steps: Deque(), done: 0, limit, peak: Peak.new() }
+  UndoableMap { map: self, open: [], steps: Deque(), done: 0, mark: 0, limit, peak: Peak.new() }
 }
 
 // Drops the history, and returns the map as it is now, with its cursors.

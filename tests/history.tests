@@ -77,7 +77,7 @@ test "an update that fails changes nothing" {
   expect draft.update("a", spoil) fails Stop {}
   expect draft.update_at(draft.cursor_at_start(), spoil) fails Stop {}
   expect draft.update_or_insert(each("a", "b"), 0, spoil) fails Stop {}
-  expect listed(draft) == "a 1"
+  expect listed(draft) == "a 1" and not draft.is_modified()
 }
 
 test "what a retain removed before it failed can be taken back" {
@@ -160,4 +160,68 @@ test "a copy has its own, equal history" {
   other.cancel_step()
   expect other.redo() and listed(other) == "a 1, b 2, c 3"
   expect other.undo() and other.undo() and listed(other) == "a 1"
+}
+
+test "cancel leaves undo, redo and the mark as they were" {
+  var draft = counted("ab")
+  draft.put("c", 3)
+  draft.undo()
+  draft.put("a", 10)
+  draft.move_to_front("b")
+  expect draft.rename("a", "b") fails :duplicate_key
+  expect listed(draft) == "b 2, a 10" and not draft.can_redo() and not draft.redo()
+  draft.cancel_step()
+  expect listed(draft) == "a 1, b 2" and not draft.is_modified() and not draft.can_undo()
+  expect draft.redo() and listed(draft) == "a 1, b 2, c 3"
+}
+
+test "an edit that changes nothing isn't recorded, unless it writes a value" {
+  var draft = counted("ab")
+  draft.put("c", 3)
+  draft.undo()
+  expect draft.insert_after("a", "b", 7) fails :duplicate_key
+  draft.remove("q")
+  draft.move_to_front("a")
+  draft.rename("b", "b")
+  draft.end_step()
+  expect not draft.is_modified() and draft.redo() and listed(draft) == "a 1, b 2, c 3"
+
+  draft.undo()
+  draft.put("a", 1)
+  draft.end_step()
+  expect draft.is_modified() and not draft.can_redo() and draft.undo() and not draft.undo()
+}
+
+test "being modified goes by the history, and not by the entries" {
+  var draft = counted("a", 2)
+  draft.put("b", 2)
+  draft.mark_saved()
+  expect draft.undo() and draft.is_modified()
+  expect draft.redo() and not draft.is_modified()
+
+  draft.undo()
+  draft.put("b", 2)
+  draft.end_step()
+  expect draft.is_modified()
+
+  for key, value in Map<Text, Int>.of_pairs([("c", 3), ("d", 4)]) {
+    draft.put(key, value)
+    draft.end_step()
+  }
+
+  expect draft.undo() and draft.undo() and listed(draft) == "a 1, b 2" and draft.is_modified()
+  expect not draft.undo()
+}
+
+test "a mark can be reached until the step after it is forgotten" {
+  var draft = counted("a", 2)
+  steps = each(2, 3)
+  draft.put("a", 7)
+  draft.mark_saved()
+  for value in 0..steps {
+    draft.put("a", value)
+    draft.end_step()
+  }
+
+  expect draft.undo() and draft.undo() and draft.is_modified() == (steps == 3)
 }
