@@ -1,5 +1,5 @@
 // Comparing, printing and saving. Each covers the entries and their order, and leaves out the
-// cursors.
+// cursors and any history.
 
 part of ordered
 
@@ -17,6 +17,10 @@ OrderedMap<K: Key, V: Equal> is Equal {
 
 OrderedSet is Equal
 
+UndoableMap<K: Key + Copy, V: Copy + Equal> is Equal {
+  fn equals(self, other: Self) -> Bool { @map == other.map }
+}
+
 OrderedMap<K: Key + Shown, V: Shown> is Shown {
   fn text(self) -> Text {
     braced(@iter().map(entry => "{as_item(entry.key)}: {as_item(entry.value)}"))
@@ -25,6 +29,10 @@ OrderedMap<K: Key + Shown, V: Shown> is Shown {
 
 OrderedSet<K: Key + Shown> is Shown {
   fn text(self) -> Text { braced(@iter().map(key => as_item(key))) }
+}
+
+UndoableMap<K: Key + Copy + Shown, V: Copy + Shown> is Shown {
+  fn text(self) -> Text { "{@map}" }
 }
 
 // Prints a value as any of std's collections prints its items, which quotes and escapes text.

@@ -28,6 +28,24 @@ pub OrderedMap<K: Coded<F> + Key + Copy + Owned, V: Coded<F> + Copy + Owned> is 
   }
 }
 
+// A map with a history is written as its plain map is. No file has a limit, so one that's loaded
+// keeps every step.
+pub UndoableMap<K: Coded<F> + Key + Copy + Owned, V: Coded<F> + Copy + Owned> is Coded {
+  flaw = flaw_of<OrderedMap<K, V>, F>
+  unlined = unlined_in<OrderedMap<K, V>, F>
+  is_saved = is_seen_as_saved<K, V, F>
+
+  fn features() -> format.Features { features_of<OrderedMap<K, V>, F>() }
+
+  fn put_to(self, edit out: F.Out, depth: Levels) {
+    write<OrderedMap<K, V>, F>(@map, edit out, depth)
+  }
+
+  fn get_from<I: Reader of F.In>(edit input: I, depth: Levels) -> Self? {
+    (try read_value<OrderedMap<K, V>, F, I>(edit input, depth)).with_history(Size.largest())
+  }
+}
+
 // A borrowed value, which is written as that value is.
 type Lent<V> { value: read V }
 
@@ -88,6 +106,7 @@ const hides_versions = "OrderedMap's value type (with is_saved = true)"
 trait IsOrderedMap {}
 
 OrderedMap<K: Key, V> is IsOrderedMap
+UndoableMap<K: Key + Copy, V: Copy> is IsOrderedMap
 
 // A type may have many formats, and these are the way to say which one's member is meant.
 

@@ -6,17 +6,19 @@ status=0
 
 # The arguments are words from the error, the program's declarations, and the map's type arguments.
 refused() {
-  cat > tmp/unsavable.stet <<END
+  for map in "OrderedMap<$3>.new()" "OrderedMap<$3>.new().with_history(1)"; do
+    cat > tmp/unsavable.stet <<END
 import format
 import json { Json }
 import ordered { OrderedMap }
 $2
-fn main() { Console.print(json.encode(OrderedMap<$3>.new())) }
+fn main() { Console.print(json.encode($map)) }
 END
-  if ! stet check tmp/unsavable.stet 2>&1 | grep "error: refused" | grep -qF "$1"; then
-    echo "saving an OrderedMap<$3> wasn't refused with \"$1\""
-    status=1
-  fi
+    if ! stet check tmp/unsavable.stet 2>&1 | grep "error: refused" | grep -qF "$1"; then
+      echo "saving $map wasn't refused with \"$1\""
+      status=1
+    fi
+  done
 }
 
 refused "is recursive" "type Node is Json = leaf | table(OrderedMap<Text, Node>)" "Text, Node"

@@ -1,3 +1,4 @@
+import json
 import ordered { OrderedMap, UndoableMap }
 
 type Draft = UndoableMap<Text, Int>
@@ -99,7 +100,7 @@ test "undo ends the open step and takes steps back, and redo makes them again" {
   expect draft.undo() and listed(draft) == "c 3, a 1, x 20"
   expect draft.undo() and listed(draft) == "a 1, b 2, c 3"
   expect not draft.can_undo() and not draft.undo()
-  expect draft.redo() and draft.redo() and listed(draft) == "c 3, d 4, x 20"
+  expect draft.redo() and draft.redo() and json.encode(draft) == `{"c":3,"d":4,"x":20}`
   expect not draft.can_redo() and not draft.redo()
 }
 
@@ -224,4 +225,24 @@ test "a mark can be reached until the step after it is forgotten" {
   }
 
   expect draft.undo() and draft.undo() and draft.is_modified() == (steps == 3)
+}
+
+test "the history is never printed or compared" {
+  var draft = counted("ac", 1)
+  draft.rename("c", "b")
+  expect "{draft}" == `{"a": 1, "b": 2}` and draft == counted("ab")
+  draft.move_to_front("b")
+  expect draft != counted("ab") and draft != counted("ba")
+}
+
+test "a map that's loaded with a history starts as saved, and keeps every step" {
+  var draft = json.decode<Draft>(`{"b":1,"a":2}`)
+  expect not draft.is_modified() and not draft.can_undo()
+  for value in 0..2000 {
+    draft.put("a", value)
+    draft.end_step()
+  }
+
+  while draft.undo() {}
+  expect listed(draft) == "b 1, a 2" and not draft.is_modified()
 }

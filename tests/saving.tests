@@ -2,7 +2,7 @@
 
 import bytes { Anywhere, Bytes }
 import json { Json }
-import ordered { OrderedMap }
+import ordered { OrderedMap, UndoableMap }
 import time
 
 type Letters = OrderedMap<Text, Int>
@@ -38,6 +38,14 @@ fn expect_saved_as_a_map<K: Json + Bytes<Anywhere> + Key + Copy + Owned, V: Json
   expect json.encode(map) == json.encode(plain) and bytes.encode(map) == bytes.encode(plain)
   expect json.decode<OrderedMap<K, V>>(json.encode(plain)) == map
   expect bytes.try_decode<OrderedMap<K, V>>(bytes.encode(plain)) == map
+
+  // A history leaves no trace.
+  var draft = map.with_history(1)
+  draft.clear()
+  draft.undo()
+  expect json.encode(draft) == json.encode(plain) and bytes.encode(draft) == bytes.encode(plain)
+  expect json.decode<UndoableMap<K, V>>(json.encode(plain)) == draft
+  expect bytes.try_decode<UndoableMap<K, V>>(bytes.encode(plain)) == draft
 }
 
 // Each of these makes the order differ from the one that the entries are stored in.
@@ -166,6 +174,19 @@ test "a map of saved records is written with their versions" {
 
   folders = OrderedMap<Text, Folder>.of_pairs([("f", Folder { notes, folders: OrderedMap.new() })])
   expect json.encode_deep(folders) == `{"f":{"notes":` + json.encode(notes) + `,"folders":{}}}`
+}
+
+data Project is Json { name: Text, notes: UndoableMap<Text, Int> }
+type Tree is Json = leaf | table(UndoableMap<Text, Tree>)
+
+test "a map with a history is saved inside a record, a map or its own kind" {
+  written = `{"name":"p","notes":{"b":1,"a":2}}`
+  expect json.encode(json.decode<Project>(written)) == written
+  nested = `{"table":{"b":"leaf","a":{"table":{}}}}`
+  expect json.encode_deep(json.decode<Tree>(nested)) == nested
+
+  notes = OrderedMap<Text, Note>.of_pairs([("n", Note { title: "a" })]).with_history(1)
+  expect_saved_as_a_map(OrderedMap<Text, UndoableMap<Text, Note>>.of_pairs([("m", notes)]))
 }
 
 // An untagged variant can hold a map this way too, though it's dear to save when it's deep.
