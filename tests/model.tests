@@ -1,6 +1,7 @@
-// Compares the map and the set with a plain list that's searched from the start.
+// Compares the map, the set and the map with a history with a plain list that is searched from the
+// start.
 
-import ordered { Cursor, Entry, OrderedMap, OrderedSet, Refusal }
+import ordered { Cursor, Entry, OrderedMap, OrderedSet, Refusal, UndoableMap }
 import random
 
 // With so few keys, steps often name the same one.
@@ -307,3 +308,234 @@ test "the map agrees with a plain list" (steps: List<Step>) { expect_map_agrees(
 test "the map still agrees over a long run" { expect_map_agrees(long_run(each(1, 2, 3, 4))) }
 test "the set agrees with a plain list" (steps: List<Step>) { expect_set_agrees(steps) }
 test "the set still agrees over a long run" { expect_set_agrees(long_run(each(1, 2, 3, 4))) }
+
+type Rows = List<(Int, Int)>
+
+// An edit, as whole copies of the entries. `renamed` has a key and its new name.
+data Recorded { before: Rows, after: Rows, renamed: (Int, Int)? }
+
+// Each point that a step ends at has a number of its own, and the start's is 0.
+data Ended { edits: List<Recorded>, start: Int, end: Int }
+
+type History {
+  model: Model,
+  limit: Size,
+  open: List<Recorded> = [],
+  undos: List<Ended> = [],
+  redos: List<Ended> = [],
+  point: Int = 0,
+  last_point: Int = 0,
+  mark: Int = 0,
+  saved_rows: Rows = [],
+}
+
+fn keys_of(rows: [(Int, Int)]) -> List<Int> { rows.map(row => row.0) }
+
+// Replaces the rows. A cursor follows a rename, or else finds the first survivor from where it was.
+fn Model.become(edit self, rows: Rows, renamed: (Int, Int)?) {
+  if renamed is some((key, new_key)) {
+    @redirect(key, new_key)
+  } else {
+    @cursors = @cursors.map(key => {
+      keys_of(@rows[@index_of(key)..]).filter(later => keys_of(rows).has(later)).get(0)
+    })
+  }
+
+  @rows = rows
+}
+
+fn History.apply(edit self, step: Step, value: Int) -> Outcome {
+  before = copy @model.rows
+  writes = match step.action {
+    :put | :union_with => true
+    :set => @model.has(step.key)
+    :set_at => @model.cursors[step.cursor] is not none
+    :put_all => not step.right.is_empty()
+    else => false
+  }
+
+  // A history has no `union_with`, so that action stands for `update_or_insert`.
+  outcome = if step.action is :union_with {
+    @model.put(step.key, blend(step.key, @model.get(step.key) else step.other, value))
+    Outcome.done
+  } else {
+    @model.apply(step, value)
+  }
+
+  if writes or keys_of(before) != keys_of(@model.rows) {
+    renamed: (Int, Int)? = if step.action is :rename { (step.key, step.other) } else { none }
+    @open.push(Recorded { before, after: @model.rows, renamed })
+  }
+
+  outcome
+}
+
+fn History.end(edit self) {
+  if @open.is_empty() { return }
+  @last_point += 1
+  @undos.push(Ended { edits: replace(edit @open, []), start: @point, end: @last_point })
+  @point = @last_point
+  @redos = []
+  if @undos.size > @limit { @undos.remove(0) }
+}
+
+fn History.reverse_edits(edit self, edits: [Recorded]) {
+  for change in reverse edits {
+    @model.become(change.before, change.renamed.map(names => (names.1, names.0)))
+  }
+}
+
+fn History.undo(edit self) -> Bool {
+  @end()
+  step = @undos.pop() else return false
+  @reverse_edits(step.edits)
+  @point = step.start
+  @redos.push(step)
+  true
+}
+
+fn History.redo(edit self) -> Bool {
+  if not @open.is_empty() { return false }
+  step = @redos.pop() else return false
+  for change in step.edits { @model.become(change.after, change.renamed) }
+  @point = step.end
+  @undos.push(step)
+  true
+}
+
+fn apply_to_draft(
+  edit draft: UndoableMap<Int, Int>,
+  edit cursor: Cursor,
+  step: Step,
+  value: Int,
+) -> Outcome {
+  Step { action, key, other, .. } = step
+  match action {
+    :put => return :value(draft.put(key, value))
+    :get_or_insert => return :value(draft.get_copy_or_insert(key, value))
+    :insert_before => draft.insert_before(other, key, value)
+    :insert_after => draft.insert_after(other, key, value)
+    :insert_at => draft.insert_at(cursor, key, value)
+    :rename => draft.rename(key, other)
+    :move_before => draft.move_before(other, key)
+    :move_after => draft.move_after(other, key)
+    :move_to_front => draft.move_to_front(key)
+    :move_to_back => draft.move_to_back(key)
+    :remove => return :value(draft.remove(key))
+    :remove_at => return :entry(draft.remove_at(cursor))
+    :pop_first => return :entry(draft.pop_first())
+    :pop_last => return :entry(draft.pop_last())
+    :retain => draft.retain((name, stored) => (name + stored) % 3 != other % 3)
+    :clear => draft.clear()
+    :set => expect draft.update(key, stored => { stored = value }) == draft.has(key)
+    :set_at => {
+      is_updated = draft.update_at(cursor, stored => { stored = value })
+      expect is_updated == (draft.key_at(cursor) is not none)
+    }
+    :union_with => draft.update_or_insert(key, other, ours => { ours = blend(key, ours, value) })
+    :advance => return :stepped(draft.advance(cursor))
+    :retreat => return :stepped(draft.retreat(cursor))
+    :seek => draft.seek(cursor, key)
+    :reopen => {
+      draft.close(cursor)
+      expect not draft.is_open(cursor)
+      cursor = draft.cursor_at(key) else draft.cursor_at_start()
+    }
+    :put_all => draft.put_all(right_map(step, value))
+    :union | :intersection | :difference => panic("these make new maps")
+  }
+
+  :done
+}
+
+type Command = change(Step) | end | cancel | undo | redo | mark_saved
+type Limit = Int where 0 <= it <= 8
+
+fn expect_draft_shows(draft: UndoableMap<Int, Int>, cursors: [Cursor], history: History) {
+  model = history.model
+  expect draft.pairs() == model.rows and draft.keys() == keys_of(model.rows)
+  expect draft.values() == model.rows.map(row => row.1)
+  expect draft.size() == model.rows.size and draft.is_empty() == model.rows.is_empty()
+  expect draft.iter().map(entry => row_of(entry)) == model.rows
+  expect draft.iter_reversed().map(entry => row_of(entry)) == model.rows.reversed()
+  expect draft.first().map(row_of) == model.rows.first()
+  expect draft.last().map(row_of) == model.rows.last()
+  expect cursors.map(cursor => draft.key_at(cursor)) == model.cursors
+  for which, cursor in cursors {
+    expect draft.value_at(cursor) == model.get(model.cursors[which])
+  }
+
+  for key in 0..key_count {
+    expect draft.get(key) == model.get(key) and draft.has(key) == model.has(key)
+  }
+
+  expect draft.is_modified() == (history.point != history.mark or not history.open.is_empty())
+  expect draft.is_modified() or draft.pairs() == history.saved_rows
+}
+
+fn expect_history_agrees(commands: [Command], limit: Limit) {
+  rows: Rows = [(3, 1), (0, 2), (5, 3)]
+  var draft = OrderedMap.of_pairs(rows).with_history(limit)
+  var cursors = List.filled_by(cursor_count, _ => draft.cursor_at_end())
+  model = Model { rows, cursors: List.filled(cursor_count, none) }
+  var history = History { model, limit, saved_rows: rows }
+  for value, command in commands {
+    (could_undo, could_redo) = (draft.can_undo(), draft.can_redo())
+    match command {
+      :change(step) => {
+        if step.action is :union | :intersection | :difference { continue }
+        outcome = apply_to_draft(edit draft, edit cursors[step.cursor], step, value) catch why {
+          :refused(why)
+        }
+
+        expected = history.apply(step, value) catch why { :refused(why) }
+        expect outcome == expected
+      }
+      :end => {
+        draft.end_step()
+        history.end()
+      }
+      :cancel => {
+        draft.cancel_step()
+        history.reverse_edits(replace(edit history.open, []))
+      }
+      :undo => expect draft.undo() == could_undo and history.undo() == could_undo
+      :redo => expect draft.redo() == could_redo and history.redo() == could_redo
+      :mark_saved => {
+        draft.mark_saved()
+        history.end()
+        history.mark = history.point
+        history.saved_rows = history.model.rows
+      }
+    }
+
+    expect_draft_shows(draft, cursors, history)
+  }
+}
+
+// Undos and redos come in runs, so that they reach both ends of the history.
+fn long_session(seed: Int) -> List<Command> {
+  var rng = random.new(seed), commands = List<Command>()
+  for step in long_run(seed) {
+    commands.push(:change(step))
+    match rng.below(20) {
+      0..=4 => commands.push(:end)
+      5 => commands.push(:cancel)
+      6 => commands.push(:mark_saved)
+      7..=9 => commands.grow_by(rng.below(6), :undo)
+      else => {}
+    }
+
+    if rng.below(2) == 0 { commands.grow_by(rng.below(4), :redo) }
+  }
+
+  commands
+}
+
+test "a history agrees with whole copies of a list" (commands: List<Command>, limit: Limit) {
+  expect_history_agrees(commands, limit)
+}
+
+test "a history still agrees over a long session" {
+  expect_history_agrees(long_session(each(1, 2, 3)), each(0, 1, 3, 8))
+}
