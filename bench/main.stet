@@ -116,6 +116,28 @@ fn time_nested_maps(size: Size) {
   })
 }
 
+fn time_history(size: Size) {
+  original = numbers(size)
+  var draft = (copy original).with_history(size)
+  timed("a step, its undo and its redo", size, () => {
+    for key in 0..size {
+      draft.put(key, -key - 1)
+      draft.end_step()
+    }
+
+    while draft.undo() {}
+    is_undone = draft.map == original
+    while draft.redo() {}
+    is_undone and draft.iter().all(entry => entry.value == -entry.key - 1)
+  })
+
+  full = copy draft.map
+  timed("clear, its undo and its redo", size, () => {
+    draft.clear()
+    draft.undo() and draft.map == full and draft.redo() and draft.is_empty()
+  })
+}
+
 fn main() -> u8 {
   size = if Env.args() is [argument] and argument.to_int() is some(n) and n > 0 {
     Size.of(n)
@@ -132,5 +154,6 @@ fn main() -> u8 {
   time_cursors(entries)
   time_whole_maps(entries)
   time_nested_maps(entries)
+  time_history(entries)
   0
 }

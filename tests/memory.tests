@@ -1,7 +1,7 @@
 // A map's memory goes by what it holds now, and not by the most that it has ever held.
 
 import json { Json }
-import ordered { Cursor, OrderedMap }
+import ordered { Cursor, OrderedMap, UndoableMap }
 import runtime
 import sim
 import tasks
@@ -120,11 +120,11 @@ fn memory_left() -> Int {
 }
 
 // How many bytes a map holds, going by what's freed when it's dropped.
-fn held_bytes(take map: Numbers) -> Int {
-  var maps = List<Numbers>()
+fn held_bytes<T: Owned>(take map: T) -> Int {
+  var maps = List<T>()
   maps.push(map)
   before = memory_left()
-  maps.pop()
+  _ = maps.pop()
   memory_left() - before
 }
 
@@ -161,4 +161,68 @@ fn saving_bytes(depth: Size) -> Int {
 
 test "a frozen inner map isn't copied again for each level that's saved" {
   expect saving_bytes(50) <= 2 * saving_bytes(0)
+}
+
+// How many bytes are freed when a map's history is dropped.
+fn history_bytes<K: Key + Copy + Owned, V: Copy + Owned>(take draft: UndoableMap<K, V>) -> Int {
+  before = memory_left()
+  map = (take draft).without_history()
+  freed = memory_left() - before
+  _ = held_bytes(take map)
+  freed
+}
+
+test "a history of 500 small steps holds under 1 MB, however many came before" {
+  steps = each(500, 100_000)
+  with_memory_counted(() => {
+    texts = List.filled_by(20_000, line => ("line {line}", line.zero_pad(50)))
+    var draft = OrderedMap.of_pairs(texts).with_history(500)
+    for step in 0..steps {
+      draft.put("line {step * 7 % 20_000}", (step + 20_000).zero_pad(50))
+      draft.end_step()
+    }
+
+    expect 500 * 50 <= history_bytes(take draft) < 1_000_000
+  })
+}
+
+test "steps that are canceled, discarded or forgotten leave nothing behind" {
+  fate = each("canceled", "discarded", "forgotten")
+  with_memory_counted(() => {
+    var draft = numbers(1).with_history(if fate == "forgotten" { 1 } else { 10_000 })
+    for value in 0..10_000 {
+      draft.put(0, value)
+      if fate == "discarded" { draft.end_step() }
+    }
+
+    if fate == "canceled" { draft.cancel_step() } else { draft.end_step() }
+    if fate == "discarded" {
+      while draft.undo() {}
+    }
+
+    if fate != "canceled" { draft.put(0, 0) }
+    draft.end_step()
+    expect history_bytes(take draft) <= small_map_bytes
+  })
+}
+
+// How many bytes it takes to make a step with each kind of change, and to undo and redo it. Only
+// the first three entries have large values, and none of those is written or removed.
+fn step_bytes(size: Size, large_value: Size) -> Int {
+  pairs = List.filled_by(size, key => (key, "x".repeat(if key < 3 { large_value } else { 1 })))
+  var draft = OrderedMap<Int, Text>.of_pairs(pairs).with_history(100)
+  sim.bytes_allocated(() => {
+    draft.remove(3)
+    draft.remove(4)
+    draft.rename(0, -1)
+    draft.move_to_back(1)
+    draft.insert_before(2, -2, "new")
+    draft.update(5, value => value.add("y"))
+    expect draft.undo() and draft.redo()
+  })
+}
+
+test "a step costs the same however large the map is, or the values that it only moves" {
+  _ = step_bytes(100, 1)  // A run's first count has 32 bytes more, whatever the sizes are.
+  expect step_bytes(100_000, 100_000) == step_bytes(100, 1)
 }
