@@ -40,7 +40,7 @@ fn main() {
 | Move | `move_before(anchor, key)`, `move_after(anchor, key)`, `move_to_front(key)`, `move_to_back(key)` |
 | Rename in place | `rename(key, new_key)` |
 | Remove | `remove(key)`, `pop_first()`, `pop_last()`, `retain(keep)`, `clear()` |
-| Undo | `restore(snapshot)`, where the snapshot is an earlier `copy map` |
+| Undo | `with_history(limit)` (see [Undo and redo](#undo-and-redo)), or `restore(snapshot)` with an earlier `copy map` |
 | Combine | `union(other)`, `union_with(other, combine)`, `intersection(other)`, `difference(other)`, `put_all(other)` |
 
 - **The anchor always comes first,** so `move_before("a", "b")` reads "before a, put b".
@@ -83,6 +83,61 @@ A `Cursor` is a small plain value that you can store anywhere. It's on an entry,
   that you opened on those since the snapshot.
 - Nothing ties a cursor to its map. With another map, it panics or silently names one of that map's
   cursors. So don't use the right map's cursors with a combined map, which has only the left's.
+
+## Undo and redo
+
+`map.with_history(limit)` turns a map into an `UndoableMap<K, V>`, which keeps at most `limit` steps.
+Its keys and values have to be copyable. `without_history()` turns it back. Both keep the cursors.
+
+```stet
+var draft = OrderedMap<Text, Int>.of_pairs([("flour", 500), ("sugar", 20)]).with_history(100)
+draft.rename("flour", "rye")
+draft.update("rye", grams => { grams += 50 })
+draft.end_step()
+
+// These edits are all or nothing.
+{
+  draft.remove("sugar")
+  draft.insert_after("water", "salt", 10)
+} catch _ { draft.cancel_step() }
+
+draft.undo()  // It's flour 500 and sugar 20, and isn't modified.
+draft.redo()  // It's rye 550 and sugar 20.
+```
+
+| To | Call |
+|-|-|
+| Close the open step, and discard what could have been redone | `end_step()` |
+| Take back the open step's edits, and leave undo and redo as they were | `cancel_step()` |
+| End the open step, and take back the latest one | `undo()`, `can_undo()` |
+| Make the latest undone step again, if the open step has no edits | `redo()`, `can_redo()` |
+| End the open step, and mark that point as saved | `mark_saved()`, `is_modified()` |
+| Change a value in place | `update(key, change)`, `update_at(cursor, change)`, `update_or_insert(key, value, change)` |
+| Read it as a plain map, as in `draft.map.union(other)` | `map` |
+
+It has a plain map's lookups, walks, cursors and edits in place, with the same answers and refusals,
+except that:
+
+- **`get` and `value_at` only read,** and `get_or_insert` is `get_copy_or_insert`. The `update` methods
+  give your closure a copy of the value, and then store it. If the closure fails, nothing has changed.
+  `update` and `update_at` return false if there's no such entry.
+- There's no `restore`.
+
+And about the history:
+
+- An edit isn't recorded if it writes no value, and leaves the keys and their order as they were. With
+  no recorded edits, `end_step` does nothing. `put` and `update` write a value even if it's the same.
+- `undo` and `redo` return whether they took back or made a step. With a limit of 0 they never do.
+- A map is modified unless it's at the latest mark with no open edits, whatever its entries are. The
+  start is marked at first.
+- Cursors move as if undo and cancel reversed the edits one at a time, last first, and redo made them
+  again. So a cursor follows an undone rename or move, goes on if its entry is taken away, and doesn't go
+  back for an entry that returns. None is opened or closed, and their own movements aren't recorded.
+- **A value is put back whole, as `=` does.** If your values hold maps or sets, their cursors are part of
+  the value. Discard those that you opened in a step once you undo or cancel it.
+- The history is never saved, printed or compared. A copy has its own, equal history.
+- **Load an `OrderedMap`, and then give it a history.** An `UndoableMap` that's loaded directly, as a
+  record's field is, has no limit. To give it one, assign it `draft.without_history().with_history(limit)`.
 
 ## Saving
 
@@ -173,11 +228,17 @@ adds amortized time that's logarithmic in the number of cursors. A `Str` that's 
 A map gives memory back once three quarters of its entries, or of its cursors, have gone. So it and its
 snapshots take memory in proportion to what it holds now, however large it has been.
 
+A step takes memory and time by the entries that it changed, on average, and not by the map's size. For
+each change it keeps a key or two, and a value only if one was replaced or removed. `put` and the removals
+copy the value that they return, and `update` the one that it changes. Undo, redo and cancel copy no value.
+A step's memory is freed once it's forgotten, discarded or canceled.
+
 Saving takes time and memory in proportion to the document's size, whatever its depth and its kinds of
 key. It copies each key once, and no value.
 
 [bench/main.stet](bench/main.stet) times them. With a million Int keys, taken in order, a lookup or a
-move took about 20 ns, and an insert, a rename, a removal or a cursor's step took 70 to 100 ns.
+move took about 20 ns, and an insert, a rename, a removal or a cursor's step took 70 to 100 ns. A step
+of one `put`, with its undo and its redo, took about 150 ns.
 
 ## What's proved, and what's tested
 
@@ -223,11 +284,15 @@ move took about 20 ns, and an insert, a rename, a removal or a cursor's step too
   isn't the code above.
 - A repeated key in `of_pairs` or `of`, `==`, printing, the order in which your closure is called, and
   what you're left with when `combine` fails.
-- The costs, by running a million entries and cursors through a built program under a time limit,
+- A history's costs: the memory of 500 steps and of those that are gone, and the time of 100,000 steps in
+  a map of a million keys. [test/no_hidden_edits.sh](test/no_hidden_edits.sh) checks that the ways to
+  change a value behind its back don't build.
+- The other costs, by running a million entries and cursors through a built program under a time limit,
   and the memory of a map and of its snapshots, after random growing and shrinking. The memory that
   saving and loading take is tested for maps that are nested in random ways.
 
 Tests also run random edits, combinations and cursors on the map and the set, and compare every answer
-and refusal with a plain list's. Another runs random undos and redos.
+and refusal with a plain list's. Another restores random snapshots. For a map with a history, random edits,
+steps, marks and cursors are compared with a model that keeps whole copies of a list.
 
 **Checked at run time:** that a cursor is open when you read, step or edit with it.

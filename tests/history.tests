@@ -246,3 +246,21 @@ test "a map that's loaded with a history starts as saved, and keeps every step" 
   while draft.undo() {}
   expect listed(draft) == "b 1, a 2" and not draft.is_modified()
 }
+
+test "README.md's example" {
+  var draft = OrderedMap<Text, Int>.of_pairs([("flour", 500), ("sugar", 20)]).with_history(100)
+  draft.rename("flour", "rye")
+  draft.update("rye", grams => { grams += 50 })
+  draft.end_step()
+
+  // These edits are all or nothing.
+  {
+    draft.remove("sugar")
+    draft.insert_after("water", "salt", 10)
+  } catch _ {
+    draft.cancel_step()
+  }
+
+  expect draft.undo() and listed(draft) == "flour 500, sugar 20" and not draft.is_modified()
+  expect draft.redo() and listed(draft) == "rye 550, sugar 20"
+}
