@@ -9,7 +9,7 @@ import ./core/cursor_table { CursorId, CursorTable }
 import ./core/peak { Peak }
 
 part map, walking, placing, cursors, combining, set, formats, saving, proofs/trimming
-part changes, undoable, undoable_edits, steps
+part changes, undoable, undoable_edits, steps, proofs/reversing
 
 // Why an edit was refused. A refused edit changes nothing.
 pub type Refusal =

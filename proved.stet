@@ -372,4 +372,7 @@ pub fn call_the_set(other: Tags, key: Text, anchor: Text) {
 }
 
 // Calls the methods of a map with a history.
-pub fn call_the_history(document: Document) { _ = document.with_history(100) }
+pub fn call_the_history(document: Document) {
+  var draft = document.with_history(100)
+  draft.undo()
+}

@@ -1,0 +1,136 @@
+// Why each kind of change does to a map what `after_change` says, and is taken back by its
+// opposite.
+
+part of ordered
+
+proof fn insert_is_reversed<K: Key, V>(
+  was: OrderedMap<K, V>,
+  now: OrderedMap<K, V>,
+  key: K,
+  value: V,
+  next: K?,
+) {
+  require not was.has(key) and now.is_with(was, rank_of(was, next), key, value)
+  claim identical(now.contents(), after_change(was.contents(), :insert(key, value, next)))
+  claim identical(after_change(now.contents(), :remove(key)), was.contents())
+
+  at = rank_of(was, next)
+  index_is_rank(was, next)
+  index_is_rank(now, key)
+  prove now.order[at] == key and now.rank(key) == at
+  contents_are(now, was.contents()[..at] + [(key, value)] + was.contents()[at..])
+}
+
+proof fn removal_is_reversed<K: Key, V>(
+  was: OrderedMap<K, V>,
+  now: OrderedMap<K, V>,
+  key: K,
+  value: V,
+  next: K?,
+) {
+  require now.is_without(was, key) and identical(was.get(key), some(value))
+  require rank_of(was, next) == was.rank(key) + 1
+  claim identical(now.contents(), after_change(was.contents(), :remove(key)))
+  claim identical(after_change(now.contents(), :insert(key, value, next)), was.contents())
+
+  at = was.rank(key)
+  index_is_rank(was, key)
+  index_is_rank(now, next)
+  ranks_close_up(was, now, key)
+  prove rank_of(now, next) == at
+  contents_are(now, was.contents().without(at))
+  prove identical(was.contents()[at], (key, value))
+}
+
+proof fn set_is_reversed<K: Key, V>(
+  was: OrderedMap<K, V>,
+  now: OrderedMap<K, V>,
+  key: K,
+  old_value: V,
+  new_value: V,
+) {
+  require now.order == was.order
+  require identical(was.get(key), some(old_value)) and identical(now.get(key), some(new_value))
+  require every other: K { other == key or identical(now.get(other), was.get(other)) }
+  claim identical(now.contents(), after_change(was.contents(), :set(key, new_value)))
+  claim identical(after_change(now.contents(), :set(key, old_value)), was.contents())
+
+  at = was.rank(key)
+  index_is_rank(was, key)
+  index_is_rank(now, key)
+  prove was.order[at] == key and now.rank(key) == at
+  contents_are(now, was.contents().with_item_at(at, (key, new_value)))
+  prove identical(was.contents()[at], (key, old_value))
+}
+
+proof fn rename_is_reversed<K: Key, V>(
+  was: OrderedMap<K, V>,
+  now: OrderedMap<K, V>,
+  key: K,
+  new_key: K,
+) {
+  require was.has(key) and (key == new_key or not was.has(new_key))
+  require now.order == was.order.with_item_at(was.rank(key), new_key)
+  require identical(now.get(new_key), was.get(key))
+  require every other: K {
+    other == key or other == new_key or identical(now.get(other), was.get(other))
+  }
+
+  claim identical(now.contents(), after_change(was.contents(), :rename(key, new_key)))
+  claim identical(after_change(now.contents(), :rename(new_key, key)), was.contents())
+
+  at = was.rank(key)
+  index_is_rank(was, key)
+  index_is_rank(now, new_key)
+  prove now.order[at] == new_key and now.rank(new_key) == at
+  prove was.contents()[at].0 == key
+  contents_are(now, was.contents().with_item_at(at, (new_key, was.contents()[at].1)))
+}
+
+proof fn move_is_reversed<K: Key, V>(
+  was: OrderedMap<K, V>,
+  now: OrderedMap<K, V>,
+  key: K,
+  next: K?,
+  old_next: K?,
+) {
+  require now.has_moved(was, key, rank_of(was, next))
+  require rank_of(was, old_next) == was.rank(key) + 1
+  claim identical(now.contents(), after_change(was.contents(), :move(key, next)))
+  claim identical(after_change(now.contents(), :move(key, old_next)), was.contents())
+
+  source = was.rank(key)
+  target = landing(source, rank_of(was, next))
+  others = was.contents().without(source)
+  index_is_rank(was, key)
+  index_is_rank(was, next)
+  index_is_rank(now, key)
+  index_is_rank(now, old_next)
+  prove now.order[target] == key and now.rank(key) == target
+  prove if source + 1 < was.size() {
+    now.order[if source < target { source } else { source + 1 }] == was.order[source + 1]
+  }
+
+  prove landing(target, rank_of(now, old_next)) == source
+  contents_are(now, others[..target] + [was.contents()[source]] + others[target..])
+  prove identical(now.contents().without(target), others)
+}
+
+// How many entries come before a key, or before the end.
+spec fn rank_of<K: Key, V>(map: OrderedMap<K, V>, key: K?) -> Int {
+  if key is some(named) { map.rank(named) } else { map.size() }
+}
+
+proof fn index_is_rank<K: Key, V>(map: OrderedMap<K, V>, key: K?) {
+  claim index_of(map.contents(), key) == rank_of(map, key)
+
+  at = rank_of(map, key)
+  prove if at < map.size() { map.contents()[at].0 == key }
+}
+
+proof fn contents_are<K: Key, V>(map: OrderedMap<K, V>, pairs: [(K, V)]) {
+  require map.holds(pairs)
+  claim identical(map.contents(), pairs)
+
+  prove every index, pair in pairs { identical(map.contents()[index], pair) }
+}
