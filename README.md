@@ -263,12 +263,19 @@ of one `put`, with its undo and its redo, took about 150 ns.
   The map that's built on loading keeps the entries and the order of the `Map` that the format read.
 - A set of Text keeps the same rules for its keys and cursors, except that which `Refusal` it gives is
   only tested.
+- With a history, undo and cancel give back exactly the entries, values and order from before the step,
+  and redo those from after it. No edit gets past the history. `can_undo` and `can_redo` give the answers
+  that `undo` and `redo` will. None of the three opens or closes a cursor.
+- Ending a step that has edits discards what could have been redone, and keeps the newest steps that the
+  limit allows. Edits and cancel leave the ended steps and the mark alone.
+- A map that isn't modified has exactly the entries, values and order that were last marked as saved.
+  It isn't modified at the start, or just after it's marked.
 
 **Where the proofs stop:**
 - Other key and value types run the same generic code, but aren't promised a proof.
   [test/proved_for_text.sh](test/proved_for_text.sh) fails if [proved.stet](proved.stet) leaves out a
   public method, which could then be proved for the set's empty values alone.
-- `retain` and `union_with` are proved for the closures that proved.stet passes. Those have no effects,
+- `retain`, `union_with` and the `update` methods are proved for the closures that proved.stet passes. Those have no effects,
   and some of them fail.
 - The proofs take the standard library's claims about `Map`, `Set` and `List` as given. They don't cover
   passing a `Map` to or from a format, or the text or the bytes that it writes and reads.
@@ -284,6 +291,9 @@ of one `put`, with its undo and its redo, took about 150 ns.
   isn't the code above.
 - A repeated key in `of_pairs` or `of`, `==`, printing, the order in which your closure is called, and
   what you're left with when `combine` fails.
+- That a map with a history gives a plain map's answers and refusals, which edits it leaves unrecorded,
+  where undo, redo and cancel leave its cursors, and exactly when it counts as modified. So are saving,
+  printing, comparing and copying it.
 - A history's costs: the memory of 500 steps and of those that are gone, and the time of 100,000 steps in
   a map of a million keys. [test/no_hidden_edits.sh](test/no_hidden_edits.sh) checks that the ways to
   change a value behind its back don't build.

@@ -60,16 +60,14 @@ fn OrderedMap.apply<K: Key + Copy, V>(edit self, take change: Change<K, V>) -> C
 // Applies a step's changes, last first, and leaves in it those that take them back. So one call
 // undoes it, and the next redoes it.
 fn OrderedMap.flip<K: Key + Copy, V>(edit self, edit step: Step<K, V>) {
-  spec start = (old self).contents()
-  claim identical(@contents(), after_step(start, old step))
-  claim identical(after_step(@contents(), step), start)
+  claim leads(old step, old self, self) and leads(step, self, old self)
   claim @keeps_handles(old self)
 
   var opposite = Step<K, V>()
   opposite.reserve(step.size)
   while step.pop() is some(change) {
-    invariant identical(after_step(@contents(), step), after_step(start, old step))
-    invariant identical(after_step(@contents(), opposite), start)
+    invariant identical(after_step(@contents(), step), after_step((old self).contents(), old step))
+    invariant leads(opposite, self, old self)
     invariant @keeps_handles(old self)
     decreases step.size
 
@@ -103,10 +101,20 @@ pub spec fn OrderedMap.contents(self) -> List<(K, V)> {
   pairs
 }
 
+// For claims: whether two maps have exactly the same keys, values and order.
+pub spec fn OrderedMap.has_entries_of(self, other: OrderedMap<K, V>) -> Bool {
+  identical(@contents(), other.contents())
+}
+
 // For claims: whether no cursor has been opened, closed or forgotten since `was`.
 pub spec fn OrderedMap.keeps_handles(self, was: OrderedMap<K, V>) -> Bool {
   @cursors.next_cursor >= was.cursors.next_cursor
     and every cursor: Cursor { @is_open(cursor) == was.is_open(cursor) }
+}
+
+// Whether a step's changes turn one map's entries into another's.
+spec fn leads<K: Key, V>(step: Step<K, V>, start: OrderedMap<K, V>, end: OrderedMap<K, V>) -> Bool {
+  identical(after_step(start.contents(), step), end.contents())
 }
 
 // What a step's changes make of some entries.

@@ -2,13 +2,15 @@
 //
 // A generic function is proved for the types that it's called with, and the set's calls have no
 // values to get wrong. So every public method must be called here too, on a Document that's named
-// `document` or on Tags that are named `tags`. test/proved_for_text.sh checks that.
+// `document`, on Tags that are named `tags` or on a Draft that's named `draft`.
+// test/proved_for_text.sh checks that.
 
 import json
-import ./ordered { Cursor, OrderedMap, OrderedSet }
+import ./ordered { Cursor, OrderedMap, OrderedSet, UndoableMap }
 
 pub type Document = OrderedMap<Text, Text>
 pub type Tags = OrderedSet<Text>
+pub type Draft = UndoableMap<Text, Text>
 
 pub type Edit =
   | put
@@ -371,8 +373,108 @@ pub fn call_the_set(other: Tags, key: Text, anchor: Text) {
   tags.restore(other)
 }
 
-// Calls the methods of a map with a history.
-pub fn call_the_history(document: Document) {
-  var draft = document.with_history(100)
+// The history's claims are worded with `contents`, so that's tied to what a user can read here.
+pub fn contents_are_the_pairs(draft: Draft) -> List<(Text, Text)> {
+  claim result == draft.map.contents()
+
+  draft.pairs()
+}
+
+// A step of any edits can be undone, if any step is kept, and that gives back what was there
+// before.
+pub fn undo_gives_back_the_start(edit draft: Draft, other: Document, key: Text, value: Text) {
+  claim if (old draft).limit > 0 { draft.map.contents() == (old draft).map.contents() }
+
+  draft.end_step()
+  edit_draft(edit draft, other, key, value) catch _ {}
+  draft.put(key, value)
   draft.undo()
+}
+
+// An undo never loses work, even from the open step, since a redo brings it all back.
+pub fn redo_gives_back_what_was_undone(edit draft: Draft) {
+  claim draft.map.contents() == (old draft).map.contents()
+  claim draft.is_modified() == (old draft).is_modified()
+
+  if draft.undo() { draft.redo() }
+}
+
+// Edits that are canceled, even after one has failed, leave no trace in the entries or the history.
+pub fn cancel_leaves_no_trace(edit draft: Draft, other: Document, key: Text, value: Text) {
+  spec was = old draft
+  claim if not was.has_open_edits() {
+    draft.map.contents() == was.map.contents()
+      and draft.is_modified() == was.is_modified()
+      and draft.can_undo() == was.can_undo()
+      and draft.can_redo() == was.can_redo()
+  }
+
+  edit_draft(edit draft, other, key, value) catch _ {}
+  draft.cancel_step()
+}
+
+pub type Command = change | end_step | cancel_step | undo | redo
+
+// Whatever happens after saving, an editor that isn't told to save again loses no work.
+pub fn no_unsaved_work_is_hidden(
+  edit draft: Draft,
+  commands: [Command],
+  other: Document,
+  key: Text,
+  value: Text,
+) -> Bool {
+  claim result or draft.map.contents() == (old draft).map.contents()
+
+  draft.mark_saved()
+  for command in commands {
+    invariant identical(draft.saved, (old draft).map)
+
+    match command {
+      :change => edit_draft(edit draft, other, key, value) catch _ {}
+      :end_step => draft.end_step()
+      :cancel_step => draft.cancel_step()
+      :undo => draft.undo()
+      :redo => draft.redo()
+    }
+  }
+
+  draft.is_modified()
+}
+
+// Calls every method that edits a Draft or its cursors, and may stop partway.
+pub fn edit_draft(edit draft: Draft, other: Document, key: Text, value: Text) {
+  claim draft.keeps_history(old draft)
+
+  draft.put_all(other)
+  draft.retain((name, stored) => if name == value { fail Conflict {} } else { stored != value })
+  draft.update(key, stored => stored.add(value))
+  draft.update_or_insert(key, value, stored => if stored == key { fail Conflict {} })
+  _ = (draft.put(key, value), draft.get_copy_or_insert(value, key), draft.remove(value))
+  draft.insert_before(key, value, value)
+  draft.move_after(key, value)
+  draft.move_before(key, value)
+  draft.move_to_front(key)
+  draft.move_to_back(key)
+  _ = (draft.pop_first(), draft.pop_last())
+  draft.insert_after(value, key, value)
+  draft.rename(key, "")
+
+  cursor = draft.cursor_at(key) else draft.cursor_at_end()
+  draft.insert_at(cursor, key, value)
+  draft.seek(cursor, key)
+  draft.update_at(cursor, stored => stored.clear())
+  _ = (draft.advance(cursor), draft.retreat(cursor), draft.remove_at(cursor))
+  draft.close(cursor)
+  if key.is_empty() { draft.clear() }
+}
+
+// Calls the methods of a Draft that no law above does.
+pub fn call_the_draft(document: Document, key: Text) -> Document {
+  var draft = document.with_history(100)
+  cursor = draft.cursor_at_start()
+  _ = (draft.size(), draft.is_empty(), draft.has(key), draft.get(key), draft.first(), draft.last())
+  _ = (draft.iter(), draft.iter_reversed(), draft.keys(), draft.values(), json.encode(draft))
+  _ = (draft.is_open(cursor), draft.key_at(cursor), draft.value_at(cursor))
+  _ = (draft.can_undo(), draft.can_redo())
+  draft.without_history()
 }

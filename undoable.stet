@@ -11,12 +11,38 @@ pub type UndoableMap<K: Key + Copy, V: Copy> {
   open: Step<K, V>,
   // The steps that have ended, oldest first. The first `done` can be undone, and the rest redone.
   steps: Deque<Step<K, V>>,
-  done: Size,
+  pub readonly done: Size,
   // What `done` is at the latest mark, or none if no undo or redo can get back there.
   mark: Size?,
-  limit: Size,
+  pub readonly limit: Size,
   peak: Peak,
+  // For claims: the map before the oldest step and after each one, and at the latest mark.
+  pub readonly points: ProofOnly<List<OrderedMap<K, V>>>,
+  pub readonly saved: ProofOnly<OrderedMap<K, V>>,
 }
+  claim @done <= @steps.size <= @limit and @points.size == @steps.size + 1
+  claim leads(@open, @map, @points[@done])
+  claim every index in 0..@steps.size {
+    if index < @done {
+      leads(@steps[index], @points[index + 1], @points[index])
+    } else {
+      leads(@steps[index], @points[index], @points[index + 1])
+    }
+  }
+  claim if @mark is some(at) { at < @points.size and @points[at].has_entries_of(@saved) }
+  // Only these calls affect what can be undone or redone, or the mark.
+  claim every pub method except [end_step, undo, redo, mark_saved] { @keeps_history(old self) }
+
+// For claims: whether the steps that have ended, and the mark, are as they were.
+pub spec fn UndoableMap.keeps_history(self, was: UndoableMap<K, V>) -> Bool {
+  identical(
+    (@points, @done, @mark, @saved, @limit),
+    (was.points, was.done, was.mark, was.saved, was.limit),
+  )
+}
+
+// For claims: whether the open step has any recorded edits.
+pub spec fn UndoableMap.has_open_edits(self) -> Bool { @open.size > 0 }
 
 // Gives this map a history, which keeps at most `limit` steps. It starts marked as saved, and its
 // cursors stay open.
@@ -24,11 +50,30 @@ pub fn OrderedMap.with_history<K: Key + Copy, V: Copy>(
   take self,
   limit: Size,
 ) -> UndoableMap<K, V> {
-  UndoableMap { map: self, open: [], steps: Deque(), done: 0, mark: 0, limit, peak: Peak.new() }
+  claim identical(result.map, old self) and identical(result.saved, old self)
+  claim result.limit == limit
+    and not (result.is_modified() or result.can_undo() or result.can_redo())
+
+  spec start = self
+  UndoableMap {
+    map: self,
+    open: [],
+    steps: Deque(),
+    done: 0,
+    mark: 0,
+    limit,
+    peak: Peak.new(),
+    points: proof_only([start]),
+    saved: proof_only(start),
+  }
 }
 
 // Drops the history, and returns the map as it is now, with its cursors.
-pub fn UndoableMap.without_history(take self) -> OrderedMap<K, V> { take @map }
+pub fn UndoableMap.without_history(take self) -> OrderedMap<K, V> {
+  claim identical(result, old @map)
+
+  take @map
+}
 
 pub fn UndoableMap.size(self) -> Size { @map.size() }
 
@@ -100,4 +145,8 @@ pub fn UndoableMap.seek(edit self, cursor: Cursor, key: K) fails Refusal {
 }
 
 // Every edit changes the entries through this, so the history misses none.
-fn UndoableMap.make(edit self, take change: Change<K, V>) { @open.push(@map.apply(change)) }
+fn UndoableMap.make(edit self, take change: Change<K, V>) {
+  claim @keeps_history(old self) and @has_open_edits()
+
+  @open.push(@map.apply(change))
+}

@@ -1,5 +1,5 @@
 #!/bin/sh
-# Fails if proved.stet doesn't call one of the map's or the set's public methods. A generic method is
+# Fails if proved.stet doesn't call one of the public methods of the maps or the set. A generic method is
 # proved only for the types that it's called with, so its claims could then hold just for the set's
 # empty values, and `stet prove` would still pass.
 set -eu
@@ -24,4 +24,5 @@ check() {
 
 check OrderedMap Document document
 check OrderedSet Tags tags
+check UndoableMap Draft draft
 exit $status
