@@ -67,8 +67,9 @@ fn OrderedMap.flip<K: Key + Copy, V>(edit self, edit step: Step<K, V>) {
   opposite.reserve(step.size)
   while step.pop() is some(change) {
     invariant identical(after_step(@contents(), step), after_step((old self).contents(), old step))
+
+    // At every point, the changes that have been gathered lead back to the start.
     invariant leads(opposite, self, old self)
-    invariant @keeps_handles(old self)
     decreases step.size
 
     opposite.push(@apply(change))

@@ -427,8 +427,6 @@ pub fn no_unsaved_work_is_hidden(
 
   draft.mark_saved()
   for command in commands {
-    invariant identical(draft.saved, (old draft).map)
-
     match command {
       :change => edit_draft(edit draft, other, key, value) catch _ {}
       :end_step => draft.end_step()

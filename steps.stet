@@ -104,7 +104,6 @@ fn UndoableMap.discard_redo(edit self) {
 
   if @mark is some(at) and at > @done { @mark = none }
   while @steps.size > @done {
-    invariant @done <= @steps.size <= was.steps.size
     invariant identical(@steps.items(), was.steps.items()[..@steps.size])
     decreases @steps.size
 

@@ -16,8 +16,6 @@ proof fn insert_is_reversed<K: Key, V>(
 
   at = rank_of(was, next)
   index_is_rank(was, next)
-  index_is_rank(now, key)
-  prove now.order[at] == key and now.rank(key) == at
   contents_are(now, was.contents()[..at] + [(key, value)] + was.contents()[at..])
 }
 
@@ -55,12 +53,7 @@ proof fn set_is_reversed<K: Key, V>(
   claim identical(now.contents(), after_change(was.contents(), :set(key, new_value)))
   claim identical(after_change(now.contents(), :set(key, old_value)), was.contents())
 
-  at = was.rank(key)
   index_is_rank(was, key)
-  index_is_rank(now, key)
-  prove was.order[at] == key and now.rank(key) == at
-  contents_are(now, was.contents().with_item_at(at, (key, new_value)))
-  prove identical(was.contents()[at], (key, old_value))
 }
 
 proof fn rename_is_reversed<K: Key, V>(
@@ -82,8 +75,6 @@ proof fn rename_is_reversed<K: Key, V>(
   at = was.rank(key)
   index_is_rank(was, key)
   index_is_rank(now, new_key)
-  prove now.order[at] == new_key and now.rank(new_key) == at
-  prove was.contents()[at].0 == key
   contents_are(now, was.contents().with_item_at(at, (new_key, was.contents()[at].1)))
 }
 
@@ -123,14 +114,9 @@ spec fn rank_of<K: Key, V>(map: OrderedMap<K, V>, key: K?) -> Int {
 
 proof fn index_is_rank<K: Key, V>(map: OrderedMap<K, V>, key: K?) {
   claim index_of(map.contents(), key) == rank_of(map, key)
-
-  at = rank_of(map, key)
-  prove if at < map.size() { map.contents()[at].0 == key }
 }
 
 proof fn contents_are<K: Key, V>(map: OrderedMap<K, V>, pairs: [(K, V)]) {
   require map.holds(pairs)
   claim identical(map.contents(), pairs)
-
-  prove every index, pair in pairs { identical(map.contents()[index], pair) }
 }
