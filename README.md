@@ -134,7 +134,8 @@ And about the history:
   again. So a cursor follows an undone rename or move, goes on if its entry is taken away, and doesn't go
   back for an entry that returns. None is opened or closed, and their own movements aren't recorded.
 - **A value is put back whole, as `=` does.** If your values hold maps or sets, their cursors are part of
-  the value. Discard those that you opened in a step once you undo or cancel it.
+  the value. So opening or stepping one takes an `update`, and is recorded. Discard those that you opened
+  in a step once you undo or cancel it.
 - The history is never saved, printed or compared. A copy has its own, equal history.
 - **Load an `OrderedMap`, and then give it a history.** An `UndoableMap` that's loaded directly, as a
   record's field is, has no limit. To give it one, assign it `draft.without_history().with_history(limit)`.

@@ -226,3 +226,35 @@ test "a step costs the same however large the map is, or the values that it only
   _ = step_bytes(100, 1)  // A run's first count has 32 bytes more, whatever the sizes are.
   expect step_bytes(100_000, 100_000) == step_bytes(100, 1)
 }
+
+test "undo, redo and cancel copy no value, and a history is added or dropped without a copy" {
+  large = "x".repeat(100_000)
+  var map = OrderedMap<Int, Text>.of_pairs([(0, large), (1, large)])
+  var draft = OrderedMap<Int, Text>.new().with_history(0)
+  adding = sim.bytes_allocated(() => {
+    draft = replace(edit map, OrderedMap.new()).with_history(100)
+  })
+
+  draft.remove(0)
+  draft.put(1, large)
+  draft.put(2, large)
+  draft.end_step()
+  draft.clear()
+  stepping = sim.bytes_allocated(() => {
+    draft.cancel_step()
+    expect draft.undo() and draft.redo()
+    map = replace(edit draft, OrderedMap<Int, Text>.new().with_history(0)).without_history()
+  })
+
+  expect adding <= small_map_bytes and stepping <= small_map_bytes and map.keys() == [1, 2]
+}
+
+test "a long step keeps no spare room once it has ended" {
+  with_memory_counted(() => {
+    var ended = numbers(1).with_history(1)
+    for value in 0..1025 { ended.put(0, value) }
+    ended.end_step()
+    copied = copy ended
+    expect history_bytes(take ended) <= history_bytes(take copied) + small_map_bytes
+  })
+}
