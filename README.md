@@ -3,6 +3,7 @@
 A hash map and a hash set for Stet that remember their order, for programs that edit keyed documents
 and have to save them the way their author wrote them. You can insert and move entries beside other
 keys, rename keys in place, combine maps, and hold cursors that survive all of that.
+A map can also keep a history, for undo and redo.
 
 Add it to your project with `stet add DIR you/ordered`, where DIR is this folder.
 
@@ -166,7 +167,7 @@ saving cost the same however deep a value is. Both refuse more than 256 levels, 
 ```stet
 import format { Coded, Kind, Levels, Reader }
 import json { Json }
-import ordered { OrderedMap }
+import you/ordered { OrderedMap }
 
 type Value =
   | null
