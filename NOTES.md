@@ -1,9 +1,9 @@
 # Notes
 
 ## Open questions about the spec
-- **What limit should a map have that's loaded straight into a type with a history?** The owner gives the
-  limit, and the history is never saved, so a file can't tell it. But what's saved has to load back. For
-  now such a map keeps every step, which loses no undo. README.md says how to give it a limit.
+- **What should `rename_keys` do when my function gives two entries the same key?** The ticket doesn't
+  say, and they can't both have it. For now the call is refused and changes nothing, as a `rename` to a
+  taken key is, since merging them would lose an entry (rule 2).
 
 ## Rules that must always hold
 1. My entries stay in the order I put them in. An insert, a move or a removal affects only the entry
@@ -25,6 +25,9 @@
     those that I had after it. There's no way to change an entry that the history misses.
 13. Keeping, undoing and redoing a step cost memory and time by what it changed, and not by my map's size.
 14. A map that isn't modified has exactly the entries, values and order that I last marked as saved.
+15. When `rename_keys` succeeds, each entry has the key that my function gave it, with the value and the
+    place that it had before. When it fails, no key has changed.
+16. `rename_keys` takes time in proportion to my map's size, besides the time that my function takes.
 
 ## Other rules
 - For a key that both maps have, a union keeps the right map's value, in the left map's place.
@@ -32,7 +35,11 @@
   doesn't go back for one that is later put in the gap, even with the removed key.
 - A cursor with no entry to go to is at the end, and stays there when entries are added.
 - A cursor follows an entry that is moved.
-- An insert beside a key, or a rename, is refused if its new key is taken.
+- An insert beside a key, or a `rename`, is refused if its new key is taken.
+- `rename_keys` renames all the entries at once, so one may take a key that another gives up, as in a swap.
+  It's refused only if two entries would end up with the same key.
+- `rename_keys` calls my function once for each entry, in order, with the key from before the call, and stops
+  at its first failure. That's reported ahead of a duplicate key. The answer counts the keys that changed.
 - A refused insert drops its value.
 - `restore` closes the cursors that were opened after the snapshot.
 - Moving an entry beside itself, or renaming a key to itself, succeeds and changes nothing.
@@ -58,3 +65,4 @@
 - Undo and cancel move cursors as reversing the edits one at a time would, last first, and redo as making
   them again would. None opens or closes a cursor, and a cursor's own movements aren't recorded.
 - The history is never saved, printed or compared. A copy has its own, equal history.
+- A map that's loaded straight into a type with a history keeps every step.
