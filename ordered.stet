@@ -8,7 +8,7 @@ import ./core/chain { Chain, Place, Slot, is_at, is_moved, landing }
 import ./core/cursor_table { CursorId, CursorTable }
 import ./core/peak { Peak }
 
-part map, walking, placing, cursors, combining, set, formats, saving, proofs/trimming
+part map, walking, placing, renaming, cursors, combining, set, formats, saving, proofs/trimming
 part changes, undoable, undoable_edits, steps, proofs/reversing
 
 // Why an edit was refused. A refused edit changes nothing.

@@ -328,6 +328,7 @@ pub fn call_the_rest(other: Document, key: Text, value: Text) {
   _ = document.union_with(other, (name, ours, theirs) => "{name}: {ours}, {theirs}")
   document.put_all(other)
   document.retain((_, stored) => stored != value)
+  document.rename_keys(name => if name == key { value } else { name })
 
   cursor = document.cursor_at_end()
   document.insert_at(cursor, key, value)
