@@ -357,6 +357,7 @@ pub fn call_the_set(other: Tags, key: Text, anchor: Text) {
   tags.insert_after(anchor, key)
   tags.retain(tag => tag != key)
   tags.rename(anchor, key)
+  tags.rename_keys(tag => if tag == key { anchor } else { tag })
 
   cursor = tags.cursor_at(key) else tags.cursor_at_end()
   tags.insert_at(cursor, anchor)

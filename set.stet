@@ -83,6 +83,13 @@ pub fn OrderedSet.rename(edit self, key: K, take new_key: K) fails Refusal {
   @map.rename(key, new_key)
 }
 
+pub fn OrderedSet.rename_keys<K: Key + Copy, E>(
+  edit self,
+  rule: fn(take K) -> K fails E,
+) -> ignorable Size fails E | Refusal {
+  @map.rename_keys(rule)
+}
+
 pub fn OrderedSet.pop_first<K: Key + Copy>(edit self) -> ignorable K? {
   claim @has_popped(old self, (old @map).key_of_rank(0), result)
 

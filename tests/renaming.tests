@@ -1,5 +1,5 @@
 import json
-import ordered { OrderedMap, Refusal }
+import ordered { OrderedMap, OrderedSet, Refusal }
 import ./helpers { letters, spelled }
 
 data Stop {}
@@ -97,4 +97,12 @@ test "a new key can borrow from the old one, or from other text" {
   expect map.rename_keys(key => key.trim_prefix("menu.")) == 1
   expect map.rename_keys(key => if key == "title" { other[..] } else { key }) == 1
   expect map.keys() == ["open", "heading"]
+}
+
+test "a set's keys can be renamed by a rule" {
+  var set = OrderedSet<Text>.of(["pear", "FIG", "kiwi"])
+  expect set.rename_keys(key => key.upper_ascii()) == 2 and set.keys() == ["PEAR", "FIG", "KIWI"]
+  expect set.rename_keys(key => key[1..2]) fails :duplicate_key
+  expect set.rename_keys(key => if key == "KIWI" { fail Stop {} } else { "{key}S" }) fails Stop {}
+  expect set.keys() == ["PEAR", "FIG", "KIWI"]
 }
