@@ -3,7 +3,8 @@
 part of ordered
 
 // A change to one entry. It names entries by key, since a removal renumbers their slots. `next` is
-// the key to go just before, or none for the end.
+// the key to go just before, or none for the end. A rename to a key that another entry has gives
+// that entry the old key, as `trade_key` does.
 type Change<K, V> =
   | insert(key: K, value: V, next: K?)
   | remove(key: K)
@@ -44,7 +45,7 @@ fn OrderedMap.apply<K: Key + Copy, V>(edit self, take change: Change<K, V>) -> C
       :set(key, old_value)
     }
     :rename(key, new_key) => {
-      @rename(key, new_key) catch _ { panic("a change fits its map") }
+      @trade_key(key, new_key)
       proof rename_is_reversed(was, self, key, new_key)
       :rename(new_key, key)
     }
@@ -143,10 +144,7 @@ spec fn after_change<K: Key, V>(pairs: [(K, V)], change: Change<K, V>) -> [(K, V
       at = index_of(pairs, key)
       if at < pairs.size { pairs.with_item_at(at, (key, value)) } else { pairs }
     }
-    :rename(key, new_key) => {
-      at = index_of(pairs, key)
-      if at < pairs.size { pairs.with_item_at(at, (new_key, pairs[at].1)) } else { pairs }
-    }
+    :rename(key, new_key) => pairs.map(pair => (traded(pair.0, key, new_key), pair.1))
     :move(key, next) => {
       at = index_of(pairs, key)
       if at == pairs.size { return pairs }

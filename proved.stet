@@ -458,6 +458,7 @@ pub fn edit_draft(edit draft: Draft, other: Document, key: Text, value: Text) {
   _ = (draft.pop_first(), draft.pop_last())
   draft.insert_after(value, key, value)
   draft.rename(key, "")
+  draft.rename_keys(name => if name == key { fail Conflict {} } else { name + value })
 
   cursor = draft.cursor_at(key) else draft.cursor_at_end()
   draft.insert_at(cursor, key, value)

@@ -65,6 +65,19 @@ pub fn UndoableMap.rename(edit self, key: K, take new_key: K) fails Refusal {
   @make(:rename(@map.slot_keys.key_at(slot), new_key))
 }
 
+pub fn UndoableMap.rename_keys<K: Key + Copy, V: Copy, E>(
+  edit self,
+  rule: fn(take K) -> K fails E,
+) -> ignorable Size fails E | Refusal {
+  (new_keys, changed) = plan_renaming(@keys(), rule)
+  for rank, slot in @map.chain.slots() {
+    if @map.slot_keys.key_at(slot) == new_keys[rank] { continue }
+    @make(:rename(@map.slot_keys.key_at(slot), new_keys[rank]))
+  }
+
+  changed
+}
+
 pub fn UndoableMap.remove(edit self, key: K) -> ignorable V? { (try @pop(@map.slot_of(key))).1 }
 
 pub fn UndoableMap.remove_at(edit self, cursor: Cursor) -> ignorable (K, V)? {

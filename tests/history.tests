@@ -46,6 +46,7 @@ test "keys and values may be borrowed" {
   expect draft.remove("b") == "1"
   draft.cancel_step()
   expect draft.keys() == ["a"] and draft.get("a") == "1"
+  expect draft.rename_keys(_ => line[..2]) == 1 and draft.get("a=") == "1"
 }
 
 test "cancel takes back edits to many entries, and those that are made through a cursor" {
@@ -225,6 +226,40 @@ test "a mark can be reached until the step after it is forgotten" {
   }
 
   expect draft.undo() and draft.undo() and draft.is_modified() == (steps == 3)
+}
+
+test "renaming by a rule joins the open step, and is redone without calling the rule" {
+  var draft = counted("ab"), calls = 0
+  draft.rename_keys(key => {
+    calls += 1
+    key.upper_ascii()
+  })
+
+  draft.put("c", 3)
+  draft.end_step()
+  expect draft.undo() and listed(draft) == "a 1, b 2" and not draft.is_modified()
+  expect draft.redo() and listed(draft) == "A 1, B 2, c 3" and calls == 2
+}
+
+test "renaming by a rule isn't recorded if no key changed" {
+  var draft = counted("ab")
+  draft.put("c", 3)
+  draft.undo()
+  expect draft.rename_keys(key => key) == 0
+  expect draft.rename_keys(key => if key == "b" { fail Stop {} } else { "x" }) fails Stop {}
+  expect draft.rename_keys(_ => "x") fails :duplicate_key
+  draft.end_step()
+  expect not draft.is_modified() and draft.redo() and listed(draft) == "a 1, b 2, c 3"
+}
+
+test "keys that were swapped or passed along are put back, and cursors stay with their entries" {
+  var draft = counted("abc")
+  cursor = try draft.cursor_at("a")
+  wanted = each("bac", "cba", "bca", "bcd", "zab")
+  draft.rename_keys(key => "{wanted.char_list()[key[0] - 'a']}")
+  expect draft.undo() and listed(draft) == "a 1, b 2, c 3" and draft.key_at(cursor) == "a"
+  expect draft.redo() and draft.keys().join("") == wanted and draft.values() == [1, 2, 3]
+  expect draft.key_at(cursor) == wanted[..1]
 }
 
 test "the history is never printed or compared" {

@@ -249,6 +249,15 @@ test "undo, redo and cancel copy no value, and a history is added or dropped wit
   expect adding <= small_map_bytes and stepping <= small_map_bytes and map.keys() == [1, 2]
 }
 
+test "a step that renames by a rule pays only for the keys that changed" {
+  with_memory_counted(() => {
+    var draft = numbers(100_000).with_history(100)
+    expect draft.rename_keys(key => if key < 2 { 1 - key } else { key }) == 2
+    stepping = sim.bytes_allocated(() => { expect draft.undo() and draft.redo() })
+    expect stepping <= small_map_bytes and history_bytes(take draft) <= small_map_bytes
+  })
+}
+
 test "a long step keeps no spare room once it has ended" {
   with_memory_counted(() => {
     var ended = numbers(1).with_history(1)
