@@ -18,6 +18,7 @@ type Action =
   | insert_after
   | insert_at
   | rename
+  | rename_keys
   | move_before
   | move_after
   | move_to_front
@@ -53,6 +54,16 @@ fn right_rows(step: Step, value: Int) -> List<(Int, Int)> {
 // Swapping any two arguments changes the answer.
 fn blend(key: Int, left: Int, right: Int) -> Int { (key + 3 * left + 5 * right) % 10_007 }
 
+// A rule that gives each key of `right` the one after it, and the last one `other`. That makes
+// chains, cycles and clashes. Some of these rules fail at `key`, as `rename_keys` itself never
+// does.
+fn new_name(step: Step, name: Int) -> Int {
+  if name == step.key and step.cursor == 0 { fail Refusal.missing_anchor }
+  names = keys_of(right_rows(step, 0))
+  index = names.find(name) else return name
+  names.get(index + 1) else step.other
+}
+
 // What a call returned, or why it was refused.
 type Outcome = done | stepped(Bool) | value(Int?) | entry((Int, Int)?) | refused(Refusal)
 
@@ -82,6 +93,12 @@ fn Model.redirect(edit self, source: Int?, target: Int?) {
   @cursors = @cursors.map(key => if key == source { target } else { key })
 }
 
+// Replaces the rows with as many others, and leaves each cursor at the index that it had.
+fn Model.relabel(edit self, rows: [(Int, Int)]) {
+  @cursors = @cursors.map(key => rows.get(@index_of(key)).map(row => row.0))
+  @rows = copy rows
+}
+
 fn Model.remove(edit self, key: Int?) -> ignorable (Int, Int)? {
   if not @has(key) { return none }
   index = @index_of(key)
@@ -109,6 +126,13 @@ fn Model.apply(edit self, step: Step, value: Int) -> Outcome {
       if other != key and @has(other) { fail Refusal.duplicate_key }
       @rows[@index_of(key)].0 = other
       @redirect(key, other)
+    }
+    :rename_keys => {
+      rows = @rows.map(row => (new_name(step, row.0), row.1))
+      if rows.any(row => rows.count(twin => twin.0 == row.0) > 1) { fail Refusal.duplicate_key }
+      changed = @rows.count(row => new_name(step, row.0) != row.0)
+      @relabel(rows)
+      return :value(changed)
     }
     :move_before | :move_after => {
       if not @has(other) { fail Refusal.missing_anchor }
@@ -176,6 +200,7 @@ fn apply_to_map(
     :insert_after => map.insert_after(other, key, value)
     :insert_at => map.insert_at(cursor, key, value)
     :rename => map.rename(key, other)
+    :rename_keys => return :value(map.rename_keys(name => new_name(step, name)))
     :move_before => map.move_before(other, key)
     :move_after => map.move_after(other, key)
     :move_to_front => map.move_to_front(key)
@@ -243,6 +268,7 @@ fn apply_to_set(edit set: OrderedSet<Int>, edit cursor: Cursor, step: Step) -> O
     :insert_after => set.insert_after(other, key)
     :insert_at => set.insert_at(cursor, key)
     :rename => set.rename(key, other)
+    :rename_keys => return :value(set.rename_keys(name => new_name(step, name)))
     :move_before => set.move_before(other, key)
     :move_after => set.move_after(other, key)
     :move_to_front => set.move_to_front(key)
@@ -311,8 +337,8 @@ test "the set still agrees over a long run" { expect_set_agrees(long_run(each(1,
 
 type Rows = List<(Int, Int)>
 
-// An edit, as whole copies of the entries. `renamed` has a key and its new name.
-data Recorded { before: Rows, after: Rows, renamed: (Int, Int)? }
+// An edit, as whole copies of the entries.
+data Recorded { before: Rows, after: Rows, is_rename: Bool }
 
 // Each point that a step ends at has a number of its own, and the start's is 0.
 data Ended { edits: List<Recorded>, start: Int, end: Int }
@@ -332,14 +358,11 @@ type History {
 fn keys_of(rows: [(Int, Int)]) -> List<Int> { rows.map(row => row.0) }
 
 // Replaces the rows. A cursor follows a rename, or else finds the first survivor from where it was.
-fn Model.become(edit self, rows: Rows, renamed: (Int, Int)?) {
-  if renamed is some((key, new_key)) {
-    @redirect(key, new_key)
-  } else {
-    @cursors = @cursors.map(key => {
-      keys_of(@rows[@index_of(key)..]).filter(later => keys_of(rows).has(later)).get(0)
-    })
-  }
+fn Model.become(edit self, rows: Rows, is_rename: Bool) {
+  if is_rename { return @relabel(rows) }
+  @cursors = @cursors.map(key => {
+    keys_of(@rows[@index_of(key)..]).filter(later => keys_of(rows).has(later)).get(0)
+  })
 
   @rows = rows
 }
@@ -363,8 +386,8 @@ fn History.apply(edit self, step: Step, value: Int) -> Outcome {
   }
 
   if writes or keys_of(before) != keys_of(@model.rows) {
-    renamed: (Int, Int)? = if step.action is :rename { (step.key, step.other) } else { none }
-    @open.push(Recorded { before, after: @model.rows, renamed })
+    is_rename = step.action is :rename | :rename_keys
+    @open.push(Recorded { before, after: @model.rows, is_rename })
   }
 
   outcome
@@ -380,9 +403,7 @@ fn History.end(edit self) {
 }
 
 fn History.reverse_edits(edit self, edits: [Recorded]) {
-  for change in reverse edits {
-    @model.become(change.before, change.renamed.map(names => (names.1, names.0)))
-  }
+  for change in reverse edits { @model.become(change.before, change.is_rename) }
 }
 
 fn History.undo(edit self) -> Bool {
@@ -397,7 +418,7 @@ fn History.undo(edit self) -> Bool {
 fn History.redo(edit self) -> Bool {
   if not @open.is_empty() { return false }
   step = @redos.pop() else return false
-  for change in step.edits { @model.become(change.after, change.renamed) }
+  for change in step.edits { @model.become(change.after, change.is_rename) }
   @point = step.end
   @undos.push(step)
   true
@@ -417,6 +438,7 @@ fn apply_to_draft(
     :insert_after => draft.insert_after(other, key, value)
     :insert_at => draft.insert_at(cursor, key, value)
     :rename => draft.rename(key, other)
+    :rename_keys => return :value(draft.rename_keys(name => new_name(step, name)))
     :move_before => draft.move_before(other, key)
     :move_after => draft.move_after(other, key)
     :move_to_front => draft.move_to_front(key)
