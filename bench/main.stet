@@ -106,6 +106,30 @@ fn time_whole_maps(size: Size) {
   })
 }
 
+fn time_renaming(size: Size) {
+  var map = numbers(size)
+  timed("rename_keys", size, () => {
+    map.rename_keys(key => key + size) == size and map.get(size) == 0
+  })
+
+  // The hard case: each entry takes the next one's key, and the last takes the first's.
+  original = numbers(size)
+  map = copy original
+  timed("rename_keys, in a cycle", size, () => {
+    map.rename_keys(key => (key + 1) % size)
+    map.iter().all(entry => entry.key == (entry.value + 1) % size)
+  })
+
+  var draft = (copy original).with_history(1)
+  timed("the same, its undo and its redo", size, () => {
+    draft.rename_keys(key => (key + 1) % size)
+    draft.undo()
+    is_undone = draft.map == original
+    draft.redo()
+    is_undone and draft.map == map
+  })
+}
+
 type Node is Json = numbers(Numbers) | table(OrderedMap<Text, Node>)
 
 fn time_nested_maps(size: Size) {
@@ -153,6 +177,7 @@ fn main() -> u8 {
   time_entries(entries)
   time_cursors(entries)
   time_whole_maps(entries)
+  time_renaming(entries)
   time_nested_maps(entries)
   time_history(entries)
   0
