@@ -144,7 +144,17 @@ spec fn after_change<K: Key, V>(pairs: [(K, V)], change: Change<K, V>) -> [(K, V
       at = index_of(pairs, key)
       if at < pairs.size { pairs.with_item_at(at, (key, value)) } else { pairs }
     }
-    :rename(key, new_key) => pairs.map(pair => (traded(pair.0, key, new_key), pair.1))
+    :rename(key, new_key) => {
+      at = index_of(pairs, key)
+      if at == pairs.size { return pairs }
+      holder = index_of(pairs, new_key)
+      renamed = pairs.with_item_at(at, (new_key, pairs[at].1))
+      if holder < pairs.size {
+        renamed.with_item_at(holder, (key, pairs[holder].1))
+      } else {
+        renamed
+      }
+    }
     :move(key, next) => {
       at = index_of(pairs, key)
       if at == pairs.size { return pairs }

@@ -87,6 +87,15 @@ pub fn OrderedSet.rename_keys<K: Key + Copy, E>(
   edit self,
   rule: fn(take K) -> K fails E,
 ) -> ignorable Size fails E | Refusal {
+  spec was = old @map
+  claim succeeds == can_rename(was.keys(), rule)
+  claim if fails { identical(@map, was) }
+  claim if succeeds {
+    is_renaming(was.keys(), @keys(), rule) and @map.differs_only_in_keys(was)
+  }
+
+  claim if succeeds { result == count_changes(was.order, @map.order) }
+
   @map.rename_keys(rule)
 }
 

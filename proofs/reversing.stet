@@ -62,20 +62,22 @@ proof fn rename_is_reversed<K: Key, V>(
   key: K,
   new_key: K,
 ) {
-  require was.has(key) and (key == new_key or not was.has(new_key))
-  require now.order == was.order.with_item_at(was.rank(key), new_key)
-  require identical(now.get(new_key), was.get(key))
-  require every other: K {
-    other == key or other == new_key or identical(now.get(other), was.get(other))
-  }
-
+  require now.has_traded(was, key, new_key)
+  require now.differs_only_in_keys(was)
   claim identical(now.contents(), after_change(was.contents(), :rename(key, new_key)))
   claim identical(after_change(now.contents(), :rename(new_key, key)), was.contents())
 
-  at = was.rank(key)
   index_is_rank(was, key)
+  index_is_rank(was, new_key)
+  index_is_rank(now, key)
   index_is_rank(now, new_key)
-  contents_are(now, was.contents().with_item_at(at, (new_key, was.contents()[at].1)))
+  prove now.order[was.rank(key)] == new_key
+  prove now.rank(new_key) == was.rank(key)
+  prove if was.has(new_key) { now.order[was.rank(new_key)] == key }
+  prove if now.has(key) { now.order[now.rank(key)] == key }
+  prove now.rank(key) == was.rank(new_key)
+  contents_are(now, after_change(was.contents(), :rename(key, new_key)))
+  contents_are(was, after_change(now.contents(), :rename(new_key, key)))
 }
 
 proof fn move_is_reversed<K: Key, V>(
