@@ -21,6 +21,7 @@ fn OrderedMap.apply<K: Key + Copy, V>(edit self, take change: Change<K, V>) -> C
   claim identical(@contents(), after_change((old self).contents(), old change))
   claim identical(after_change(@contents(), result), (old self).contents())
   claim @keeps_handles(old self)
+  claim if old change is :rename(key, new_key) { @has_traded(old self, key, new_key) }
 
   spec was = old self
   match take change {

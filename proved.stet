@@ -227,6 +227,37 @@ pub fn retain_fails_safely(edit document: Document, unwanted: Text, fatal: Text)
   })
 }
 
+// A rule that may give any key any other, and that fails at one.
+fn renamed(key: Text, names: Map<Text, Text>, fatal: Text) -> Text {
+  if key == fatal { fail Conflict {} }
+  names.get(key) else key
+}
+
+// Whatever keys a rule gives, and even if it fails, no value is lost or moved, and no cursor slips.
+pub fn renaming_loses_nothing(edit document: Document, names: Map<Text, Text>, fatal: Text) {
+  spec was = old document
+  claim document.values() == was.values()
+  claim every cursor: Cursor { document.cursor_rank(cursor) == was.cursor_rank(cursor) }
+
+  document.rename_keys(key => renamed(key, names, fatal))
+}
+
+// Swapping two keys is never refused, and each then finds what the other did.
+pub fn keys_can_be_swapped(edit document: Document, a: Text, b: Text) {
+  spec was = old document
+  claim succeeds
+  claim if was.has(a) { document.get(b) == was.get(a) }
+
+  document.rename_keys(key => if key == a { b } else if key == b { a } else { key })
+  prove if was.has(a) {
+    was.keys()[was.rank(a)] == a and document.keys()[was.rank(a)] == b
+  }
+
+  prove if was.has(a) {
+    document.order[was.rank(a)] == b and was.order[was.rank(a)] == a
+  }
+}
+
 // An intersection never loses the selection, if the other map has its key.
 pub fn intersection_keeps_the_selection(left: Document, right: Document, cursor: Cursor) -> Text? {
   require left.is_open(cursor)
@@ -328,7 +359,6 @@ pub fn call_the_rest(other: Document, key: Text, value: Text) {
   _ = document.union_with(other, (name, ours, theirs) => "{name}: {ours}, {theirs}")
   document.put_all(other)
   document.retain((_, stored) => stored != value)
-  document.rename_keys(name => if name == key { value } else { name })
 
   cursor = document.cursor_at_end()
   document.insert_at(cursor, key, value)
@@ -343,7 +373,7 @@ pub fn call_the_rest(other: Document, key: Text, value: Text) {
 }
 
 // Calls the set's methods.
-pub fn call_the_set(other: Tags, key: Text, anchor: Text) {
+pub fn call_the_set(other: Tags, key: Text, anchor: Text, names: Map<Text, Text>) {
   var tags = Tags.of([anchor])
   _ = (Tags.new(), tags.size(), tags.is_empty(), tags.has(key), tags.keys())
   _ = (tags.first(), tags.last())
@@ -357,7 +387,7 @@ pub fn call_the_set(other: Tags, key: Text, anchor: Text) {
   tags.insert_after(anchor, key)
   tags.retain(tag => tag != key)
   tags.rename(anchor, key)
-  tags.rename_keys(tag => if tag == key { anchor } else { tag })
+  tags.rename_keys(tag => renamed(tag, names, key))
 
   cursor = tags.cursor_at(key) else tags.cursor_at_end()
   tags.insert_at(cursor, anchor)
@@ -458,7 +488,11 @@ pub fn edit_draft(edit draft: Draft, other: Document, key: Text, value: Text) {
   _ = (draft.pop_first(), draft.pop_last())
   draft.insert_after(value, key, value)
   draft.rename(key, "")
-  draft.rename_keys(name => if name == key { fail Conflict {} } else { name + value })
+  draft.rename_keys(name => if name == key {
+    fail Conflict {}
+  } else {
+    copy other.get(name) else name
+  })
 
   cursor = draft.cursor_at(key) else draft.cursor_at_end()
   draft.insert_at(cursor, key, value)

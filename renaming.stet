@@ -23,7 +23,7 @@ pub fn OrderedMap.rename_keys<K: Key + Copy, V, E>(
 
   (new_keys, changed) = plan_renaming(@keys(), rule)
   for rank, slot in @chain.slots() {
-    invariant identical((@slot_values, @chain, @cursors), (was.slot_values, was.chain, was.cursors))
+    invariant @keeps_slots(was)
     invariant every earlier in 0..rank { @order[earlier] == new_keys[earlier] }
 
     if @slot_keys.key_at(slot) == new_keys[rank] { continue }
@@ -98,7 +98,6 @@ fn plan_renaming<K: Key + Copy, E>(
 fn OrderedMap.trade_key<K: Key + Copy, V>(edit self, key: K, take new_key: K) {
   spec was = old self
   claim @has_traded(was, key, old new_key)
-  claim identical((@slot_values, @chain, @cursors), (was.slot_values, was.chain, was.cursors))
 
   slot = @known_slot(key)
   spec renamed = @order.with_item_at(@rank(key), new_key)
@@ -116,9 +115,14 @@ fn OrderedMap.trade_key<K: Key + Copy, V>(edit self, key: K, take new_key: K) {
   }
 }
 
+// Whether each slot has the value, the place and the cursors that it had in `was`.
+spec fn OrderedMap.keeps_slots(self, was: OrderedMap<K, V>) -> Bool {
+  identical((@slot_values, @chain, @cursors), (was.slot_values, was.chain, was.cursors))
+}
+
 // Whether `new_key` is where `key` was in the order, and `key` is wherever `new_key` was.
 spec fn OrderedMap.has_traded(self, was: OrderedMap<K, V>, key: K, new_key: K) -> Bool {
-  was.has(key) and @size() == was.size() and every rank, now in @order {
+  was.has(key) and @keeps_slots(was) and every rank, now in @order {
     now
       == if rank == was.rank(key) {
         new_key

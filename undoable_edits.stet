@@ -69,8 +69,20 @@ pub fn UndoableMap.rename_keys<K: Key + Copy, V: Copy, E>(
   edit self,
   rule: fn(take K) -> K fails E,
 ) -> ignorable Size fails E | Refusal {
-  (new_keys, changed) = plan_renaming(@keys(), rule)
+  spec was = old @map
+  claim succeeds == can_rename(was.keys(), rule)
+  claim if fails { identical(self, old self) }
+  claim if succeeds {
+    is_renaming(was.keys(), @map.keys(), rule) and @map.differs_only_in_keys(was)
+  }
+
+  claim if succeeds { result == count_changes(was.order, @map.order) }
+
+  (new_keys, changed) = plan_renaming(@map.keys(), rule)
   for rank, slot in @map.chain.slots() {
+    invariant @map.keeps_slots(was) and @keeps_history(old self)
+    invariant every earlier in 0..rank { @map.order[earlier] == new_keys[earlier] }
+
     if @map.slot_keys.key_at(slot) == new_keys[rank] { continue }
     @make(:rename(@map.slot_keys.key_at(slot), new_keys[rank]))
   }
