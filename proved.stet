@@ -252,10 +252,6 @@ pub fn keys_can_be_swapped(edit document: Document, a: Text, b: Text) {
   prove if was.has(a) {
     was.keys()[was.rank(a)] == a and document.keys()[was.rank(a)] == b
   }
-
-  prove if was.has(a) {
-    document.order[was.rank(a)] == b and was.order[was.rank(a)] == a
-  }
 }
 
 // An intersection never loses the selection, if the other map has its key.

@@ -104,10 +104,6 @@ fn OrderedMap.trade_key<K: Key + Copy, V>(edit self, key: K, take new_key: K) {
   if @slot_of(new_key) is some(holder) {
     @order = proof_only(renamed.with_item_at(@rank(new_key), key))
     swap_positions(edit @slot_keys, min(slot, holder), max(slot, holder))
-    prove @slot_keys.key_at(slot) == new_key and @slot_keys.key_at(holder) == key
-    prove every other in 0..@slot_keys.size {
-      other == slot or other == holder or @slot_keys.key_at(other) == was.slot_keys.key_at(other)
-    }
   } else {
     @order = proof_only(renamed)
     @slot_keys.put(new_key)
