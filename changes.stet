@@ -16,7 +16,7 @@ type Change<K, V> =
 type Step<K, V> = List<Change<K, V>>
 
 // Makes a change, and returns the one that takes it back. Values pass between the map and the
-// changes without being copied. This panics if the map would refuse the change.
+// changes without being copied. This panics if the change doesn't fit the map.
 fn OrderedMap.apply<K: Key + Copy, V>(edit self, take change: Change<K, V>) -> Change<K, V> {
   claim identical(@contents(), after_change((old self).contents(), old change))
   claim identical(after_change(@contents(), result), (old self).contents())
