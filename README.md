@@ -39,7 +39,7 @@ fn main() {
 | Add last, or update in place | `put(key, value)`, `get_or_insert(key, value)` |
 | Add beside a key | `insert_before(anchor, key, value)`, `insert_after(anchor, key, value)` |
 | Move | `move_before(anchor, key)`, `move_after(anchor, key)`, `move_to_front(key)`, `move_to_back(key)` |
-| Rename in place | `rename(key, new_key)` |
+| Rename in place | `rename(key, new_key)`, or `rename_keys(rule)` for all of them |
 | Remove | `remove(key)`, `pop_first()`, `pop_last()`, `retain(keep)`, `clear()` |
 | Undo | `with_history(limit)` (see [Undo and redo](#undo-and-redo)), or `restore(snapshot)` with an earlier `copy map` |
 | Combine | `union(other)`, `union_with(other, combine)`, `intersection(other)`, `difference(other)`, `put_all(other)` |
@@ -48,6 +48,11 @@ fn main() {
 - An insert, a move or a rename that can't be done fails with a `Refusal`, and changes nothing. That's
   `:missing_anchor`, `:missing_key` or `:duplicate_key`. A refused insert drops the value that you gave
   it, so ask `has` first if that can't be copied.
+- `rename_keys(key => key.upper_ascii())` gives each entry the key that your rule returns for it, and
+  returns how many keys changed. Entries keep their places, values and cursors. The rule is called once for
+  each entry, in order, before any key changes, so it can swap keys, or add 1 to each. If it fails, you get
+  its failure, and otherwise if two entries would have the same key, you get `:duplicate_key`. Either way,
+  no key has changed. Keys have to be copyable.
 - A union has the left map's keys and then the right map's new ones. For a shared key, the right value
   wins, unless you choose with `union_with`. If your `combine` fails, your map is as it was. `put_all` is
   a union in place.
@@ -227,6 +232,9 @@ An operation on one entry or cursor takes constant time on average. Removing an 
 adds amortized time that's logarithmic in the number of cursors. A `Str` that's given for a
 `Text` key is copied for the call.
 
+`rename_keys` takes time in proportion to the map's size, besides your rule's. While it runs, it holds a
+few copies of each key, and none of a value. A history keeps only the keys that changed.
+
 A map gives memory back once three quarters of its entries, or of its cursors, have gone. So it and its
 snapshots take memory in proportion to what it holds now, however large it has been.
 
@@ -240,7 +248,7 @@ key. It copies each key once, and no value.
 
 [bench/main.stet](bench/main.stet) times them. With a million Int keys, taken in order, a lookup or a
 move took about 20 ns, and an insert, a rename, a removal or a cursor's step took 70 to 100 ns. A step
-of one `put`, with its undo and its redo, took about 150 ns.
+of one `put`, with its undo and its redo, took about 150 ns. `rename_keys` took 150 to 200 ns an entry.
 
 ## What's proved, and what's tested
 
@@ -253,11 +261,14 @@ of one `put`, with its undo and its redo, took about 150 ns.
   `get_or_insert` or `value_at`.
 - A cursor stays with its entry through those edits. If they remove the entry, it's on the next one,
   or else at the end. Opening, stepping or closing a cursor disturbs no other.
+- `rename_keys` gives each entry the key that the rule returns for it, with the value, the place and the
+  cursors that it had, and counts the keys that changed. It fails exactly when the rule fails or gives two
+  entries one key, and then changes nothing. That holds with a history too.
 - `retain`, `intersection` and `difference` keep exactly the entries that they should, with their values
   and their order, and leave each cursor on its entry, or else on the next survivor or at the end.
 - `union`, `put_all` and `union_with` keep the left order and cursors, add the right map's new keys in
   their own order, and give each key the value that they describe.
-- An edit is refused exactly when a key is missing or taken, with the `Refusal` for that, and then
+- Any other edit is refused exactly when a key is missing or taken, with the `Refusal` for that, and then
   changes nothing.
 - `restore` brings back the snapshot's entries and cursors. A map never hands out the same cursor
   twice, even across a call of its own `restore`.
@@ -277,8 +288,9 @@ of one `put`, with its undo and its redo, took about 150 ns.
 - Other key and value types run the same generic code, but aren't promised a proof.
   [test/proved_for_text.sh](test/proved_for_text.sh) fails if [proved.stet](proved.stet) leaves out a
   public method, which could then be proved for the set's empty values alone.
-- `retain`, `union_with` and the `update` methods are proved for the closures that proved.stet passes. Those have no effects,
-  and some of them fail.
+- `retain`, `rename_keys`, `union_with` and the `update` methods are proved for the closures that
+  proved.stet passes. Those have no effects, and some of them fail. The rules for `rename_keys` look their
+  keys up in a table, which may be any table.
 - The proofs take the standard library's claims about `Map`, `Set` and `List` as given. They don't cover
   passing a `Map` to or from a format, or the text or the bytes that it writes and reads.
 - They don't cover a snapshot that's put back with `=` or by an outer map's `restore`, or a cursor that's
@@ -291,14 +303,15 @@ of one `put`, with its undo and its redo, took about 150 ns.
 - The type for any JSON document, with each kind of value, bad input, the deepest nesting, and the memory
   that 100,000 numbers take inside 50 objects. [test/readme.sh](test/readme.sh) fails if the tested code
   isn't the code above.
-- A repeated key in `of_pairs` or `of`, `==`, printing, the order in which your closure is called, and
-  what you're left with when `combine` fails.
+- A repeated key in `of_pairs` or `of`, `==`, printing, how often and in what order your closure is called,
+  which failure `rename_keys` gives, and what you're left with when `combine` fails.
 - That a map with a history gives a plain map's answers and refusals, which edits it leaves unrecorded,
   where undo, redo and cancel leave its cursors, and exactly when it counts as modified. So are saving,
   printing, comparing and copying it.
-- A history's costs: the memory of 500 steps and of those that are gone, and the time of 100,000 steps in
-  a map of a million keys. [test/no_hidden_edits.sh](test/no_hidden_edits.sh) checks that the ways to
-  change a value behind its back don't build.
+- A history's costs: the memory of 500 steps, of those that are gone and of a rule that renames few keys,
+  and the time of 100,000 steps in a map of a million keys.
+  [test/no_hidden_edits.sh](test/no_hidden_edits.sh) checks that the ways to change a value behind its back
+  don't build.
 - The other costs, by running a million entries and cursors through a built program under a time limit,
   and the memory of a map and of its snapshots, after random growing and shrinking. The memory that
   saving and loading take is tested for maps that are nested in random ways.
