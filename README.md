@@ -252,7 +252,9 @@ of one `put`, with its undo and its redo, took about 150 ns. `rename_keys` took 
 
 ## What's proved, and what's tested
 
-**Proved,** for maps of any size from Text to Text, and for calls that don't panic:
+The proofs are for maps of any size from Text to Text, and for calls that don't panic.
+
+**Proved, for a map without a history:**
 - No key appears twice. `keys`, `values`, `pairs` and both iterators give every entry once, in order or
   in reverse, and `first` and `last` give the two ends.
 - `put`, the inserts, the moves, `remove`, `remove_at` and the pops give exactly the order that they
@@ -263,7 +265,7 @@ of one `put`, with its undo and its redo, took about 150 ns. `rename_keys` took 
   or else at the end. Opening, stepping or closing a cursor disturbs no other.
 - `rename_keys` gives each entry the key that the rule returns for it, with the value, the place and the
   cursors that it had, and counts the keys that changed. It fails exactly when the rule fails or gives two
-  entries one key, and then changes nothing. That holds with a history too.
+  entries the same key, and then changes nothing.
 - `retain`, `intersection` and `difference` keep exactly the entries that they should, with their values
   and their order, and leave each cursor on its entry, or else on the next survivor or at the end.
 - `union`, `put_all` and `union_with` keep the left order and cursors, add the right map's new keys in
@@ -272,27 +274,32 @@ of one `put`, with its undo and its redo, took about 150 ns. `rename_keys` took 
   changes nothing.
 - `restore` brings back the snapshot's entries and cursors. A map never hands out the same cursor
   twice, even across a call of its own `restore`.
-- The `Map` that's built for saving has the same keys in the same order, each with a borrow of its value.
-  The map that's built on loading keeps the entries and the order of the `Map` that the format read.
+- Saving hands the format, such as JSON, every entry in order. Loading keeps every entry that the format
+  read, in order. The format's own writing and reading are only tested.
 - A set of Text keeps the same rules for its keys and cursors, except that which `Refusal` it gives is
   only tested.
-- With a history, undo and cancel give back exactly the entries, values and order from before the step,
-  and redo those from after it. No edit gets past the history. `can_undo` and `can_redo` give the answers
-  that `undo` and `redo` will. None of the three opens or closes a cursor.
+
+**Proved, for a map with a history:**
+- Undo and cancel give back exactly the entries, values and order from before the step, and redo those
+  from after it. The history misses no edit.
+- `can_undo` and `can_redo` give the answers that `undo` and `redo` will.
+- Undo, redo and cancel never open or close a cursor.
 - Ending a step that has edits discards what could have been redone, and keeps the newest steps that the
   limit allows. Edits and cancel leave the ended steps and the mark alone.
 - A map that isn't modified has exactly the entries, values and order that were last marked as saved.
   It isn't modified at the start, or just after it's marked.
+- `rename_keys` keeps its rule above. The other edits, such as `put`, `update` and the moves, are proved
+  to be undoable, but that they make the right change is only tested.
 
 **Where the proofs stop:**
+- They say nothing about time or memory. That a call doesn't panic, even an undo, is only tested.
 - Other key and value types run the same generic code, but aren't promised a proof.
-  [test/proved_for_text.sh](test/proved_for_text.sh) fails if [proved.stet](proved.stet) leaves out a
-  public method, which could then be proved for the set's empty values alone.
-- `retain`, `rename_keys`, `union_with` and the `update` methods are proved for the closures that
-  proved.stet passes. Those have no effects, and some of them fail. The rules for `rename_keys` look their
-  keys up in a table, which may be any table.
-- The proofs take the standard library's claims about `Map`, `Set` and `List` as given. They don't cover
-  passing a `Map` to or from a format, or the text or the bytes that it writes and reads.
+  [test/proved_for_text.sh](test/proved_for_text.sh) checks that every public method is called with Text
+  in [proved.stet](proved.stet), which is what gets it proved for Text.
+- `retain`, `rename_keys`, `union_with` and the `update` methods are proved for the sample closures in
+  proved.stet, and not for yours. The samples have no effects, and some of them fail. For `rename_keys`,
+  they look each new key up in a table, which may be any table.
+- The proofs take the standard library's claims about `Map`, `Set` and `List` as given.
 - They don't cover a snapshot that's put back with `=` or by an outer map's `restore`, or a cursor that's
   used with another map.
 
@@ -305,9 +312,9 @@ of one `put`, with its undo and its redo, took about 150 ns. `rename_keys` took 
   isn't the code above.
 - A repeated key in `of_pairs` or `of`, `==`, printing, how often and in what order your closure is called,
   which failure `rename_keys` gives, and what you're left with when `combine` fails.
-- That a map with a history gives a plain map's answers and refusals, which edits it leaves unrecorded,
-  where undo, redo and cancel leave its cursors, and exactly when it counts as modified. So are saving,
-  printing, comparing and copying it.
+- For a map with a history: that its lookups, edits, refusals and cursors match a plain map's, which edits
+  it leaves unrecorded, where undo, redo and cancel leave its cursors, and exactly when it counts as
+  modified. So are saving, printing, comparing and copying it.
 - A history's costs: the memory of 500 steps, of those that are gone and of a rule that renames few keys,
   and the time of 100,000 steps in a map of a million keys.
   [test/no_hidden_edits.sh](test/no_hidden_edits.sh) checks that the ways to change a value behind its back
@@ -320,4 +327,5 @@ Tests also run random edits, combinations and cursors on the map and the set, an
 and refusal with a plain list's. Another restores random snapshots. For a map with a history, random edits,
 steps, marks and cursors are compared with a model that keeps whole copies of a list.
 
-**Checked at run time:** that a cursor is open when you read, step or edit with it.
+**Checked at run time,** with a panic if it's false: that a cursor is open when you read, step or edit
+with it, and that undo, redo and cancel find the keys that their step names.
