@@ -274,8 +274,8 @@ The proofs are for maps of any size from Text to Text, and for calls that don't 
   changes nothing.
 - `restore` brings back the snapshot's entries and cursors. A map never hands out the same cursor
   twice, even across a call of its own `restore`.
-- Saving hands the format, such as JSON, every entry in order. Loading keeps every entry that the format
-  read, in order. The format's own writing and reading are only tested.
+- Saving and loading go by way of a `Map`, and converting to it and back keeps every entry, in order.
+  Writing and reading that `Map`, as JSON or in another format, is only tested.
 - A set of Text keeps the same rules for its keys and cursors, except that which `Refusal` it gives is
   only tested.
 
