@@ -1,9 +1,7 @@
 # Notes
 
 ## Open questions about the spec
-- **What should `rename_keys` do when my function gives two entries the same key?** The ticket doesn't
-  say, and they can't both have it. For now the call is refused and changes nothing, as a `rename` to a
-  taken key is, since merging them would lose an entry (rule 2).
+None.
 
 ## Rules that must always hold
 1. My entries stay in the order I put them in. An insert, a move or a removal affects only the entry
@@ -37,7 +35,7 @@
 - A cursor follows an entry that is moved.
 - An insert beside a key, or a `rename`, is refused if its new key is taken.
 - `rename_keys` renames all the entries at once, so one may take a key that another gives up, as in a swap.
-  It's refused only if two entries would end up with the same key.
+  It's refused only if two entries would end up with the same key, and then changes nothing.
 - `rename_keys` calls my function once for each entry, in order, with the key from before the call, and stops
   at its first failure. That's reported ahead of a duplicate key. The answer counts the keys that changed.
 - A refused insert drops its value.
