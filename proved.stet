@@ -441,7 +441,7 @@ pub fn cancel_leaves_no_trace(edit draft: Draft, other: Document, key: Text, val
   draft.cancel_step()
 }
 
-pub type Command = change | end_step | cancel_step | undo | redo
+pub type Command = change | end_step | cancel_step | undo | redo | set_limit(Size)
 
 // Whatever happens after saving, an editor that isn't told to save again loses no work.
 pub fn no_unsaved_work_is_hidden(
@@ -461,6 +461,7 @@ pub fn no_unsaved_work_is_hidden(
       :cancel_step => draft.cancel_step()
       :undo => draft.undo()
       :redo => draft.redo()
+      :set_limit(limit) => draft = draft.without_history().with_history(limit)
     }
   }
 

@@ -470,7 +470,7 @@ fn apply_to_draft(
   :done
 }
 
-type Command = change(Step) | end | cancel | undo | redo | mark_saved
+type Command = change(Step) | end | cancel | undo | redo | mark_saved | set_limit(Limit)
 type Limit = Int where 0 <= it <= 8
 
 fn expect_draft_shows(draft: UndoableMap<Int, Int>, cursors: [Cursor], history: History) {
@@ -529,6 +529,11 @@ fn expect_history_agrees(commands: [Command], limit: Limit) {
         history.mark = history.point
         history.saved_rows = history.model.rows
       }
+      :set_limit(new_limit) => {
+        draft = draft.without_history().with_history(new_limit)
+        history.end()
+        history = History { ..history, limit: new_limit, undos: [], redos: [] }
+      }
     }
 
     expect_draft_shows(draft, cursors, history)
@@ -536,7 +541,7 @@ fn expect_history_agrees(commands: [Command], limit: Limit) {
 }
 
 // Undos and redos come in runs, so that they reach both ends of the history.
-fn long_session(seed: Int) -> List<Command> {
+fn long_session(seed: Int, limit: Limit) -> List<Command> {
   var rng = random.new(seed), commands = List<Command>()
   for step in long_run(seed) {
     commands.push(:change(step))
@@ -545,6 +550,7 @@ fn long_session(seed: Int) -> List<Command> {
       5 => commands.push(:cancel)
       6 => commands.push(:mark_saved)
       7..=9 => commands.grow_by(rng.below(6), :undo)
+      10 if rng.below(10) == 0 => commands.push(:set_limit(limit))
       else => {}
     }
 
@@ -559,5 +565,6 @@ test "a history agrees with whole copies of a list" (commands: List<Command>, li
 }
 
 test "a history still agrees over a long session" {
-  expect_history_agrees(long_session(each(1, 2, 3)), each(0, 1, 3, 8))
+  limit: Limit = each(0, 1, 3, 8)
+  expect_history_agrees(long_session(each(1, 2, 3), limit), limit)
 }
