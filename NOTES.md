@@ -26,6 +26,7 @@ None.
 15. When `rename_keys` succeeds, each entry has the key that my function gave it, with the value and the
     place that it had before. When it fails, no key has changed.
 16. `rename_keys` takes time in proportion to my map's size, besides the time that my function takes.
+17. Setting a limit never changes whether my map is modified.
 
 ## Other rules
 - For a key that both maps have, a union keeps the right map's value, in the left map's place.
@@ -60,6 +61,8 @@ None.
 - With a limit of 0, the open step can be canceled, and nothing can be undone.
 - A map is modified unless it's at the latest mark with no open edits, whatever its entries are. The start
   is marked at first.
+- A map that's modified when its limit is set stays so until it's next marked. One that isn't can be undone
+  back to that point, and is then not modified.
 - Undo and cancel move cursors as reversing the edits one at a time would, last first, and redo as making
   them again would. None opens or closes a cursor, and a cursor's own movements aren't recorded.
 - The history is never saved, printed or compared. A copy has its own, equal history.

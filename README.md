@@ -118,6 +118,7 @@ draft.redo()  // It's rye 550 and sugar 20.
 | End the open step, and take back the latest one | `undo()`, `can_undo()` |
 | Make the latest undone step again, if the open step has no edits | `redo()`, `can_redo()` |
 | End the open step, and mark that point as saved | `mark_saved()`, `is_modified()` |
+| Set the limit, and forget every step, even the open one, whose edits stay | `set_limit(limit)` |
 | Change a value in place | `update(key, change)`, `update_at(cursor, change)`, `update_or_insert(key, value, change)` |
 | Read it as a plain map, as in `draft.map.union(other)` | `map` |
 
@@ -143,8 +144,9 @@ And about the history:
   the value. So opening or stepping one takes an `update`, and is recorded. Discard those that you opened
   in a step once you undo or cancel it.
 - The history is never saved, printed or compared. A copy has its own, equal history.
-- **Load an `OrderedMap`, and then give it a history.** An `UndoableMap` that's loaded directly, as a
-  record's field is, has no limit. To give it one, assign it `draft.without_history().with_history(limit)`.
+- **An `UndoableMap` that's loaded directly, as a record's field is, has no limit.** Give it one with
+  `set_limit`, which leaves its entries, its cursors and whether it's modified as they were. `with_history`
+  always starts a map as saved, so don't use that to change a limit.
 
 ## Saving
 
@@ -288,6 +290,8 @@ The proofs are for maps of any size from Text to Text, and for calls that don't 
   limit allows. Edits and cancel leave the ended steps and the mark alone.
 - A map that isn't modified has exactly the entries, values and order that were last marked as saved.
   It isn't modified at the start, or just after it's marked.
+- `set_limit` leaves the entries, the cursors and whether the map is modified as they were, with nothing to
+  undo, redo or cancel.
 - `rename_keys` keeps its rule above. The other edits, such as `put`, `update` and the moves, are proved
   to be undoable, but that they make the right change is only tested.
 

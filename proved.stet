@@ -461,7 +461,7 @@ pub fn no_unsaved_work_is_hidden(
       :cancel_step => draft.cancel_step()
       :undo => draft.undo()
       :redo => draft.redo()
-      :set_limit(limit) => draft = draft.without_history().with_history(limit)
+      :set_limit(limit) => draft.set_limit(limit)
     }
   }
 

@@ -84,6 +84,22 @@ pub fn UndoableMap.is_modified(self) -> Bool {
   not @open.is_empty() or @mark != @done
 }
 
+// Keeps at most `limit` steps from now on, and forgets every step so far, even the open one. The
+// entries, the cursors and whether the map is modified stay as they are.
+pub fn UndoableMap.set_limit(edit self, limit: Size) {
+  spec was = old self
+  claim identical((@map, @saved), (was.map, was.saved)) and @is_modified() == was.is_modified()
+  claim @limit == limit and not (@has_open_edits() or @can_undo() or @can_redo())
+
+  @mark = if @is_modified() { none } else { 0 }
+  @open = []
+  @steps = Deque()
+  @done = 0
+  @limit = limit
+  @peak = Peak.new()
+  @points = proof_only([@map])
+}
+
 // For claims: whether there are no open edits, and the entries are those after `done` steps.
 pub spec fn UndoableMap.is_at_point(self) -> Bool {
   not @has_open_edits() and @done < @points.size and @map.has_entries_of(@points[@done])

@@ -31,7 +31,9 @@ pub type UndoableMap<K: Key + Copy, V: Copy> {
   }
   claim if @mark is some(at) { at < @points.size and @points[at].has_entries_of(@saved) }
   // Only these calls affect what can be undone or redone, or the mark.
-  claim every pub method except [end_step, undo, redo, mark_saved] { @keeps_history(old self) }
+  claim every pub method except [end_step, undo, redo, mark_saved, set_limit] {
+    @keeps_history(old self)
+  }
 
 // For claims: whether the steps that have ended, and the mark, are as they were.
 pub spec fn UndoableMap.keeps_history(self, was: UndoableMap<K, V>) -> Bool {

@@ -282,14 +282,11 @@ test "a map that's loaded with a history starts as saved, and keeps every step" 
   expect listed(draft) == "b 1, a 2" and not draft.is_modified()
 }
 
-// This is README.md's way.
-fn set_limit(edit draft: Draft, limit: Size) { draft = draft.without_history().with_history(limit) }
-
 test "setting a limit forgets the steps, and leaves unsaved edits unsaved" {
   var draft = counted("a")
   draft.put("b", 2)
   cursor = try draft.cursor_at("b")
-  set_limit(edit draft, 1)
+  draft.set_limit(1)
   expect listed(draft) == "a 1, b 2" and draft.is_modified()
   expect not draft.can_undo() and draft.key_at(cursor) == "b"
 
@@ -305,14 +302,14 @@ test "setting a limit forgets the steps, and leaves unsaved edits unsaved" {
 
 test "after setting a limit, undo gets back to saved only if the map was saved then" {
   var draft = json.decode<Draft>(`{"a":1}`)
-  set_limit(edit draft, 5)
+  draft.set_limit(5)
   expect not draft.is_modified()
   draft.put("b", 2)
   expect draft.undo() and not draft.is_modified()
 
   draft.put("c", 3)
   draft.end_step()
-  set_limit(edit draft, 5)
+  draft.set_limit(5)
   draft.put("d", 4)
   expect draft.undo() and listed(draft) == "a 1, c 3" and draft.is_modified()
 }

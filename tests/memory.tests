@@ -227,7 +227,7 @@ test "a step costs the same however large the map is, or the values that it only
   expect step_bytes(100_000, 100_000) == step_bytes(100, 1)
 }
 
-test "undo, redo and cancel copy no value, and a history is added or dropped without a copy" {
+test "undo, redo and cancel copy no value, and nor does adding, limiting or dropping a history" {
   large = "x".repeat(100_000)
   var map = OrderedMap<Int, Text>.of_pairs([(0, large), (1, large)])
   var draft = OrderedMap<Int, Text>.new().with_history(0)
@@ -243,6 +243,7 @@ test "undo, redo and cancel copy no value, and a history is added or dropped wit
   stepping = sim.bytes_allocated(() => {
     draft.cancel_step()
     expect draft.undo() and draft.redo()
+    draft.set_limit(1)
     map = replace(edit draft, OrderedMap<Int, Text>.new().with_history(0)).without_history()
   })
 

@@ -530,7 +530,7 @@ fn expect_history_agrees(commands: [Command], limit: Limit) {
         history.saved_rows = history.model.rows
       }
       :set_limit(new_limit) => {
-        draft = draft.without_history().with_history(new_limit)
+        draft.set_limit(new_limit)
         history.end()
         history = History { ..history, limit: new_limit, undos: [], redos: [] }
       }
