@@ -21,7 +21,9 @@ None.
     saving JSON with no tags, in README.md's way.
 12. Undo and cancel give back exactly the entries, values and order that I had before the step, and redo
     those that I had after it. There's no way to change an entry that the history misses.
-13. Keeping, undoing and redoing a step cost memory and time by what it changed, and not by my map's size.
+13. Making, keeping, undoing and redoing a step cost memory and time by what it changed, on average, and
+    not by my map's size or the length of keys that it didn't touch. `retain` and `rename_keys` do
+    visit every entry when I call them.
 14. A map that isn't modified has exactly the entries, values and order that I last marked as saved.
 15. When `rename_keys` succeeds, each entry has the key that my function gave it, with the value and the
     place that it had before. When it fails, no key has changed.

@@ -240,10 +240,11 @@ few copies of each key, and none of a value. A history keeps only the keys that 
 A map gives memory back once three quarters of its entries, or of its cursors, have gone. So it and its
 snapshots take memory in proportion to what it holds now, however large it has been.
 
-A step takes memory and time by the entries that it changed, on average, and not by the map's size. For
-each change it keeps a key or two, and a value only if one was replaced or removed. `put` and the removals
-copy the value that they return, and `update` the one that it changes. Undo, redo and cancel copy no value.
-A step's memory is freed once it's forgotten, discarded or canceled.
+A step takes memory and time by the entries that it changed, on average, and not by the map's size or the
+length of any other key. Each change keeps its entry's key, or both for a rename, and a value only if one
+was replaced or removed. A removal or a move also takes up to about 100 bytes to remember the next entry.
+`put` and the removals copy the value that they return, and `update` the one that it changes. Undo, redo and
+cancel copy no value. A step's memory is freed once it's forgotten, discarded or canceled.
 
 Saving takes time and memory in proportion to the document's size, whatever its depth and its kinds of
 key. It copies each key once, and no value.

@@ -2,41 +2,50 @@
 
 part of ordered
 
-// A change to one entry. It names entries by key, since a removal renumbers their slots. `next` is
-// the key to go just before, or none for the end. A rename to a key that another entry has gives
-// that entry the old key, as `trade_key` does.
+// A change to one entry, which it names by key. It names any other entry by a pin, since that one's
+// key may be long. `next` is the entry to go just before, or none for the end. `detached` is for
+// the pins that were on the key that this brings back.
+//
+// A rename to a key that another entry has gives that entry the old key, as `trade_key` does.
 type Change<K, V> =
-  | insert(key: K, value: V, next: K?)
+  | insert(key: K, value: V, next: Pin<K>?, detached: Detached?)
   | remove(key: K)
   | set(key: K, value: V)
-  | rename(key: K, new_key: K)
-  | move(key: K, next: K?)
+  | rename(key: K, new_key: K, detached: Detached?)
+  | move(key: K, next: Pin<K>?)
 
 // A stack of changes, whose last is the first to apply.
 type Step<K, V> = List<Change<K, V>>
 
 // Makes a change, and returns the one that takes it back. Values pass between the map and the
 // changes without being copied. This panics if the change doesn't fit the map.
-fn OrderedMap.apply<K: Key + Copy, V>(edit self, take change: Change<K, V>) -> Change<K, V> {
+fn OrderedMap.apply<K: Key + Copy, V>(
+  edit self,
+  take change: Change<K, V>,
+  edit pins: PinTable<K>,
+) -> Change<K, V> {
   claim identical(@contents(), after_change((old self).contents(), old change))
   claim identical(after_change(@contents(), result), (old self).contents())
   claim @keeps_handles(old self)
-  claim if old change is :rename(key, new_key) { @has_traded(old self, key, new_key) }
+  claim if old change is :rename(key, new_key, _) { @has_traded(old self, key, new_key) }
 
   spec was = old self
   match take change {
-    :insert(key, value, next) => {
+    :insert(key, value, next, detached) => {
       spec new_value = value
-      @add_entry(key, value, @place_of(next))
-      proof insert_is_reversed(was, self, key, new_value, next)
+      @add_entry(key, value, unpin(edit pins, next))
+      pins.attach(detached, @size() - 1)
+      proof insert_is_reversed(was, self, key, new_value, next, detached)
       :remove(key)
     }
     :remove(key) => {
       slot = @known_slot(key)
-      next = @key_in(@chain.after(slot))
+      next = @pin(@chain.after(slot), edit pins)
+      detached = pins.detach(slot)
+      pins.attach(pins.detach(@size() - 1), slot)  // The key in the highest slot fills the gap.
       value = @remove_entry(key, slot)
-      proof removal_is_reversed(was, self, key, value, next)
-      :insert(key, value, next)
+      proof removal_is_reversed(was, self, key, value, next, detached)
+      :insert(key, value, next, detached)
     }
     :set(key, value) => {
       slot = @known_slot(key)
@@ -45,14 +54,23 @@ fn OrderedMap.apply<K: Key + Copy, V>(edit self, take change: Change<K, V>) -> C
       proof set_is_reversed(was, self, key, old_value, new_value)
       :set(key, old_value)
     }
-    :rename(key, new_key) => {
+    :rename(key, new_key, returning) => {
+      slot = @known_slot(key)
+      var detached = pins.detach(slot)
+      if @slot_of(new_key) is some(holder) {
+        pins.attach(pins.detach(holder), slot)
+        pins.attach(detached.take(), holder)
+      } else {
+        pins.attach(returning, slot)
+      }
+
       @trade_key(key, new_key)
-      proof rename_is_reversed(was, self, key, new_key)
-      :rename(new_key, key)
+      proof rename_is_reversed(was, self, key, new_key, returning, detached)
+      :rename(new_key, key, detached)
     }
     :move(key, next) => {
-      old_next = @key_in(@chain.after(@known_slot(key)))
-      @move_entry(key, @place_of(next)) catch _ { panic("a change fits its map") }
+      old_next = @pin(@chain.after(@known_slot(key)), edit pins)
+      @move_entry(key, unpin(edit pins, next)) catch _ { panic("a change fits its map") }
       proof move_is_reversed(was, self, key, next, old_next)
       :move(key, old_next)
     }
@@ -61,7 +79,7 @@ fn OrderedMap.apply<K: Key + Copy, V>(edit self, take change: Change<K, V>) -> C
 
 // Applies a step's changes, last first, and leaves in it those that take them back. So one call
 // undoes it, and the next redoes it.
-fn OrderedMap.flip<K: Key + Copy, V>(edit self, edit step: Step<K, V>) {
+fn OrderedMap.flip<K: Key + Copy, V>(edit self, edit step: Step<K, V>, edit pins: PinTable<K>) {
   claim leads(old step, old self, self) and leads(step, self, old self)
   claim @keeps_handles(old self)
 
@@ -74,17 +92,35 @@ fn OrderedMap.flip<K: Key + Copy, V>(edit self, edit step: Step<K, V>) {
     invariant leads(opposite, self, old self)
     decreases step.size
 
-    opposite.push(@apply(change))
+    opposite.push(@apply(change, edit pins))
   }
 
   step = opposite
 }
 
+// Drops a step that will never be applied.
+fn forget<K: Key, V>(take step: Step<K, V>, edit pins: PinTable<K>) {
+  for change in step {
+    if change is :insert(_, _, next, _) | :move(_, next) { pins.release(next) }
+    if change is :insert(_, _, _, detached) | :rename(_, _, detached) { pins.discard(detached) }
+  }
+}
+
 fn OrderedMap.known_slot(self, key: K) -> Slot { @slot_of(key) else panic("a change fits its map") }
 
-fn OrderedMap.place_of(self, key: K?) -> Place { @known_slot(try key) }
+fn OrderedMap.pin(self, place: Place, edit pins: PinTable<K>) -> Pin<K>? {
+  slot = try place
+  pins.pin(slot, proof_only(@slot_keys.key_at(slot)))
+}
 
-fn OrderedMap.key_in<K: Key + Copy, V>(self, place: Place) -> K? { @slot_keys.key_at(try place) }
+// Releases a pin, and returns its key's place.
+fn unpin<K: Key>(edit pins: PinTable<K>, pin: Pin<K>?) -> Place {
+  slot = pins.slot((try pin).id) else panic("a change fits its map")
+  pins.release(pin)
+  slot
+}
+
+spec fn key_of<K>(pin: Pin<K>?) -> K? { (try pin).key }
 
 // For claims: the keys with their values, in order. This is what `pairs` returns.
 pub spec fn OrderedMap.contents(self) -> List<(K, V)> {
@@ -133,8 +169,8 @@ spec fn after_change<K: Key, V>(pairs: [(K, V)], change: Change<K, V>) -> [(K, V
   opaque
 
   match change {
-    :insert(key, value, next) => {
-      at = index_of(pairs, next)
+    :insert(key, value, next, _) => {
+      at = index_of(pairs, key_of(next))
       pairs[..at] + [(key, value)] + pairs[at..]
     }
     :remove(key) => {
@@ -145,7 +181,7 @@ spec fn after_change<K: Key, V>(pairs: [(K, V)], change: Change<K, V>) -> [(K, V
       at = index_of(pairs, key)
       if at < pairs.size { pairs.with_item_at(at, (key, value)) } else { pairs }
     }
-    :rename(key, new_key) => {
+    :rename(key, new_key, _) => {
       at = index_of(pairs, key)
       if at == pairs.size { return pairs }
       holder = index_of(pairs, new_key)
@@ -159,7 +195,7 @@ spec fn after_change<K: Key, V>(pairs: [(K, V)], change: Change<K, V>) -> [(K, V
     :move(key, next) => {
       at = index_of(pairs, key)
       if at == pairs.size { return pairs }
-      target = landing(at, index_of(pairs, next))
+      target = landing(at, index_of(pairs, key_of(next)))
       pairs.without(at)[..target] + [pairs[at]] + pairs.without(at)[target..]
     }
   }

@@ -304,6 +304,10 @@ fn OrderedMap.pop<K: Key + Copy, V>(edit self, place: Place) -> (K, V)? {
   (key, value)
 }
 
+// A Set that's shrunk to this few keys drops their hashes, and hashes them all again when it grows,
+// however long they are. So it keeps its room, which by then is for a few dozen at most.
+const most_unhashed_keys = 8
+
 fn OrderedMap.remove_entry(edit self, key: K, slot: Slot) -> V {
   require slot < @size() and @slot_keys.key_at(slot) == key
   claim @is_without(old self, key) and identical(some(result), (old self).get(key))
@@ -317,7 +321,7 @@ fn OrderedMap.remove_entry(edit self, key: K, slot: Slot) -> V {
   @chain.swap_remove(slot)
   value = @slot_values.swap_remove(slot)
   if @peak.should_shrink(@slot_keys.size) {
-    @slot_keys.shrink_to_fit()
+    if @slot_keys.size > most_unhashed_keys { @slot_keys.shrink_to_fit() }
     @slot_values.shrink_to_fit()
     @chain.shrink_to_fit()
   }

@@ -18,7 +18,7 @@ pub fn UndoableMap.end_step(edit self) {
   if @done < @limit {
     @done += 1
   } else {
-    @steps.pop_front()
+    if @steps.pop_front() is some(step) { forget(step, edit @pins) }
     @points = proof_only(@points[1..])
     @mark = if @mark is some(at) { Size.of(at - 1) } else { none }
   }
@@ -28,8 +28,8 @@ pub fn UndoableMap.end_step(edit self) {
 pub fn UndoableMap.cancel_step(edit self) {
   claim @is_at_point() and @map.keeps_handles(old @map)
 
-  @map.flip(edit @open)
-  @open = []
+  @map.flip(edit @open, edit @pins)
+  forget(replace(edit @open, []), edit @pins)
 }
 
 // Ends the open step, and then takes back the latest step. Returns false if there's none.
@@ -43,7 +43,7 @@ pub fn UndoableMap.undo(edit self) -> ignorable Bool {
   @end_step()
   if @done == 0 { return false }
   @done -= 1
-  @map.flip(edit @steps[@done])
+  @map.flip(edit @steps[@done], edit @pins)
   true
 }
 
@@ -56,7 +56,7 @@ pub fn UndoableMap.redo(edit self) -> ignorable Bool {
   claim identical((@points, @saved, @limit), (was.points, was.saved, was.limit))
 
   if not @can_redo() { return false }
-  @map.flip(edit @steps[@done])
+  @map.flip(edit @steps[@done], edit @pins)
   @done += 1
   true
 }
@@ -97,6 +97,7 @@ pub fn UndoableMap.set_limit(edit self, limit: Size) {
   @done = 0
   @limit = limit
   @peak = Peak.new()
+  @pins = PinTable.new()
   @points = proof_only([@map])
 }
 
@@ -123,7 +124,7 @@ fn UndoableMap.discard_redo(edit self) {
     invariant identical(@steps.items(), was.steps.items()[..@steps.size])
     decreases @steps.size
 
-    @steps.pop_back()
+    if @steps.pop_back() is some(step) { forget(step, edit @pins) }
     if @peak.should_shrink(@steps.size) { @steps.shrink_to_fit() }
   }
 

@@ -16,6 +16,8 @@ pub type UndoableMap<K: Key + Copy, V: Copy> {
   mark: Size?,
   pub readonly limit: Size,
   peak: Peak,
+  // Finds the keys that the steps have pinned.
+  pins: PinTable<K>,
   // For claims: the map before the oldest step and after each one, and at the latest mark.
   pub readonly points: ProofOnly<List<OrderedMap<K, V>>>,
   pub readonly saved: ProofOnly<OrderedMap<K, V>>,
@@ -65,6 +67,7 @@ pub fn OrderedMap.with_history<K: Key + Copy, V: Copy>(
     mark: 0,
     limit,
     peak: Peak.new(),
+    pins: PinTable.new(),
     points: proof_only([start]),
     saved: proof_only(start),
   }
@@ -149,7 +152,7 @@ pub fn UndoableMap.seek(edit self, cursor: Cursor, key: K) fails Refusal {
 // Every edit changes the entries through this, so the history misses none.
 fn UndoableMap.make(edit self, take change: Change<K, V>) {
   claim @keeps_history(old self) and @has_open_edits()
-  claim if old change is :rename(key, new_key) { @map.has_traded(old @map, key, new_key) }
+  claim if old change is :rename(key, new_key, _) { @map.has_traded(old @map, key, new_key) }
 
-  @open.push(@map.apply(change))
+  @open.push(@map.apply(change, edit @pins))
 }

@@ -13,7 +13,7 @@ pub fn UndoableMap.put(edit self, take key: K, take value: V) -> ignorable V? {
 // `get_or_insert(key, []).push(x)` doesn't build, since that would silently edit the copy.
 pub fn UndoableMap.get_copy_or_insert(edit self, take key: K, take value: V) -> V {
   slot = @map.slot_of(key) else @size()
-  if slot == @size() { @make(:insert(key, value, none)) }
+  if slot == @size() { @make(:insert(key, value, none, none)) }
   @map.slot_values[slot]
 }
 
@@ -47,7 +47,7 @@ pub fn UndoableMap.update_or_insert<K: Key + Copy, V: Copy, E>(
 ) fails E {
   if @update(key, change) { return }
   change(edit value)
-  @make(:insert(key, value, none))
+  @make(:insert(key, value, none, none))
 }
 
 pub fn UndoableMap.put_all(edit self, other: OrderedMap<K, V>) {
@@ -62,7 +62,7 @@ pub fn UndoableMap.rename(edit self, key: K, take new_key: K) fails Refusal {
   slot = @map.slot_of(key) else fail :missing_key
   if new_key == key { return }
   if @has(new_key) { fail :duplicate_key }
-  @make(:rename(@map.slot_keys.key_at(slot), new_key))
+  @make(:rename(@map.slot_keys.key_at(slot), new_key, none))
 }
 
 pub fn UndoableMap.rename_keys<K: Key + Copy, V: Copy, E>(
@@ -84,7 +84,7 @@ pub fn UndoableMap.rename_keys<K: Key + Copy, V: Copy, E>(
     invariant every earlier in 0..rank { @map.order[earlier] == new_keys[earlier] }
 
     if @map.slot_keys.key_at(slot) == new_keys[rank] { continue }
-    @make(:rename(@map.slot_keys.key_at(slot), new_keys[rank]))
+    @make(:rename(@map.slot_keys.key_at(slot), new_keys[rank], none))
   }
 
   changed
@@ -105,8 +105,12 @@ pub fn UndoableMap.pop_last(edit self) -> ignorable (K, V)? { @pop(@map.chain.be
 // If `keep` fails, the entries that were removed so far stay removed, and are recorded.
 pub fn UndoableMap.retain<K: Key + Copy, V: Copy, E>(edit self, keep: fn(K, V) -> Bool fails E)
     fails E {
-  for key in @keys() {
-    if @get(key) is some(value) and not keep(key, value) { @make(:remove(key)) }
+  var place = @map.chain.after(none)
+  while place is some(slot) {
+    place = @map.chain.after(slot)
+    if keep(@map.slot_keys.key_at(slot), @map.slot_values[slot]) { continue }
+    @make(:remove(@map.slot_keys.key_at(slot)))
+    if place == @size() { place = slot }  // The entry in the highest slot has filled the gap.
   }
 }
 
@@ -142,7 +146,7 @@ pub fn UndoableMap.move_to_back(edit self, key: K) fails Refusal { @move_entry(k
 
 // This is `put`, without a copy of the old value to return.
 fn UndoableMap.write(edit self, take key: K, take value: V) {
-  @make(if @has(key) { :set(key, value) } else { :insert(key, value, none) })
+  @make(if @has(key) { :set(key, value) } else { :insert(key, value, none, none) })
 }
 
 fn UndoableMap.update_entry<K: Key + Copy, V: Copy, E>(
@@ -173,7 +177,8 @@ fn UndoableMap.insert_entry(edit self, take key: K, take value: V, next: Place) 
   require @map.chain.has(next)
 
   if @has(key) { fail Refusal.duplicate_key }
-  @make(:insert(key, value, @map.key_in(next)))
+  pin = @map.pin(next, edit @pins)
+  @make(:insert(key, value, pin, none))
 }
 
 fn UndoableMap.move_entry(edit self, key: K, next: Place) {
@@ -181,5 +186,6 @@ fn UndoableMap.move_entry(edit self, key: K, next: Place) {
 
   slot = @map.slot_of(key) else fail Refusal.missing_key
   if next == slot or next == @map.chain.after(slot) { return }
-  @make(:move(@map.slot_keys.key_at(slot), @map.key_in(next)))
+  pin = @map.pin(next, edit @pins)
+  @make(:move(@map.slot_keys.key_at(slot), pin))
 }

@@ -8,14 +8,15 @@ proof fn insert_is_reversed<K: Key, V>(
   now: OrderedMap<K, V>,
   key: K,
   value: V,
-  next: K?,
+  next: Pin<K>?,
+  detached: Detached?,
 ) {
-  require not was.has(key) and now.is_with(was, rank_of(was, next), key, value)
-  claim identical(now.contents(), after_change(was.contents(), :insert(key, value, next)))
+  require not was.has(key) and now.is_with(was, rank_of(was, key_of(next)), key, value)
+  claim identical(now.contents(), after_change(was.contents(), :insert(key, value, next, detached)))
   claim identical(after_change(now.contents(), :remove(key)), was.contents())
 
-  at = rank_of(was, next)
-  index_is_rank(was, next)
+  at = rank_of(was, key_of(next))
+  index_is_rank(was, key_of(next))
   contents_are(now, was.contents()[..at] + [(key, value)] + was.contents()[at..])
 }
 
@@ -24,18 +25,19 @@ proof fn removal_is_reversed<K: Key, V>(
   now: OrderedMap<K, V>,
   key: K,
   value: V,
-  next: K?,
+  next: Pin<K>?,
+  detached: Detached?,
 ) {
   require now.is_without(was, key) and identical(was.get(key), some(value))
-  require rank_of(was, next) == was.rank(key) + 1
+  require rank_of(was, key_of(next)) == was.rank(key) + 1
   claim identical(now.contents(), after_change(was.contents(), :remove(key)))
-  claim identical(after_change(now.contents(), :insert(key, value, next)), was.contents())
+  claim identical(after_change(now.contents(), :insert(key, value, next, detached)), was.contents())
 
   at = was.rank(key)
   index_is_rank(was, key)
-  index_is_rank(now, next)
+  index_is_rank(now, key_of(next))
   ranks_close_up(was, now, key)
-  prove rank_of(now, next) == at
+  prove rank_of(now, key_of(next)) == at
   contents_are(now, was.contents().without(at))
   prove identical(was.contents()[at], (key, value))
 }
@@ -61,11 +63,13 @@ proof fn rename_is_reversed<K: Key, V>(
   now: OrderedMap<K, V>,
   key: K,
   new_key: K,
+  returning: Detached?,
+  detached: Detached?,
 ) {
   require now.has_traded(was, key, new_key)
   require now.differs_only_in_keys(was)
-  claim identical(now.contents(), after_change(was.contents(), :rename(key, new_key)))
-  claim identical(after_change(now.contents(), :rename(new_key, key)), was.contents())
+  claim identical(now.contents(), after_change(was.contents(), :rename(key, new_key, returning)))
+  claim identical(after_change(now.contents(), :rename(new_key, key, detached)), was.contents())
 
   index_is_rank(was, key)
   index_is_rank(was, new_key)
@@ -76,35 +80,35 @@ proof fn rename_is_reversed<K: Key, V>(
   prove if was.has(new_key) { now.order[was.rank(new_key)] == key }
   prove if now.has(key) { now.order[now.rank(key)] == key }
   prove now.rank(key) == was.rank(new_key)
-  contents_are(now, after_change(was.contents(), :rename(key, new_key)))
-  contents_are(was, after_change(now.contents(), :rename(new_key, key)))
+  contents_are(now, after_change(was.contents(), :rename(key, new_key, returning)))
+  contents_are(was, after_change(now.contents(), :rename(new_key, key, detached)))
 }
 
 proof fn move_is_reversed<K: Key, V>(
   was: OrderedMap<K, V>,
   now: OrderedMap<K, V>,
   key: K,
-  next: K?,
-  old_next: K?,
+  next: Pin<K>?,
+  old_next: Pin<K>?,
 ) {
-  require now.has_moved(was, key, rank_of(was, next))
-  require rank_of(was, old_next) == was.rank(key) + 1
+  require now.has_moved(was, key, rank_of(was, key_of(next)))
+  require rank_of(was, key_of(old_next)) == was.rank(key) + 1
   claim identical(now.contents(), after_change(was.contents(), :move(key, next)))
   claim identical(after_change(now.contents(), :move(key, old_next)), was.contents())
 
   source = was.rank(key)
-  target = landing(source, rank_of(was, next))
+  target = landing(source, rank_of(was, key_of(next)))
   others = was.contents().without(source)
   index_is_rank(was, key)
-  index_is_rank(was, next)
+  index_is_rank(was, key_of(next))
   index_is_rank(now, key)
-  index_is_rank(now, old_next)
+  index_is_rank(now, key_of(old_next))
   prove now.order[target] == key and now.rank(key) == target
   prove if source + 1 < was.size() {
     now.order[if source < target { source } else { source + 1 }] == was.order[source + 1]
   }
 
-  prove landing(target, rank_of(now, old_next)) == source
+  prove landing(target, rank_of(now, key_of(old_next))) == source
   contents_are(now, others[..target] + [was.contents()[source]] + others[target..])
   prove identical(now.contents().without(target), others)
 }

@@ -2,6 +2,7 @@
 
 import json { Json }
 import ordered { Cursor, OrderedMap, UndoableMap }
+import random
 import runtime
 import sim
 import tasks
@@ -202,6 +203,42 @@ test "steps that are canceled, discarded or forgotten leave nothing behind" {
 
     if fate != "canceled" { draft.put(0, 0) }
     draft.end_step()
+    expect history_bytes(take draft) <= small_map_bytes
+  })
+}
+
+type Shuffle = remove | insert | move | rename | end_step | cancel_step | undo | redo
+
+// Each edit is made for many keys, so that whatever it leaves behind is noticed.
+fn shuffle(edit draft: UndoableMap<Int, Int>, action: Shuffle, edit rng: random.Rng) {
+  for _ in 0..300 {
+    (key, other) = (rng.below(many), rng.below(many))
+    {
+      match action {
+        :remove => draft.remove(key)
+        :insert => draft.insert_before(other, key, 0)
+        :move => draft.move_before(other, key)
+        :rename => draft.rename(key, other)
+        :end_step => draft.end_step()
+        :cancel_step => draft.cancel_step()
+        :undo => draft.undo()
+        :redo => draft.redo()
+      }
+    } catch _ {}  // Enough of them aren't refused.
+  }
+}
+
+test "steps that have gone leave nothing behind for the entries that they were beside" (
+  actions: [Shuffle; 12],
+) {
+  with_memory_counted(() => {
+    var draft = numbers(many).with_history(2), rng = random.new(1)
+    for action in actions { shuffle(edit draft, action, edit rng) }
+    for _ in 0..3 {
+      draft.put(0, 0)
+      draft.end_step()
+    }
+
     expect history_bytes(take draft) <= small_map_bytes
   })
 }
