@@ -61,4 +61,35 @@ fn edit_beside_it() {
   })
 }
 
-fn main() { edit_beside_it() }
+fn next_line(key: Str) -> Text? {
+  number = try key.strip_prefix("line.")?.to_int()
+  "line.{number + 1}"
+}
+
+fn rename_around_it() {
+  renamed: Pairs = List.filled_by(size, number => ("line.{number + 1}", number))
+  last = long_entry(1_000_000)
+  limited("renumber the lines", () => {
+    var map = OrderedMap.of_pairs(lines() + last)
+    map.rename_keys(key => next_line(key) else key) == size and map.pairs() == renamed + last
+  })
+
+  limited("renumber them with a history", () => is_step(lines() + last, renamed + last, draft => {
+    if draft.rename_keys(key => next_line(key) else key) != size { panic("the count is wrong") }
+  }))
+
+  first: Pairs = [("line.0", -1)]
+  limited(
+    "make it the first line",
+    () => is_step(long_entry(35_000) + lines(), first + renamed, draft => {
+      if draft.rename_keys(key => next_line(key) else "line.0") != size + 1 {
+        panic("the count is wrong")
+      }
+    }),
+  )
+}
+
+fn main() {
+  edit_beside_it()
+  rename_around_it()
+}
