@@ -27,7 +27,7 @@ None.
 14. A map that isn't modified has exactly the entries, values and order that I last marked as saved.
 15. When `rename_keys` succeeds, each entry has the key that my function gave it, with the value and the
     place that it had before. When it fails, no key has changed.
-16. `rename_keys` takes time in proportion to my map's size, besides the time that my function takes.
+16. `rename_keys`, its undo and its redo pay for each key only a few times, besides what my function takes.
 17. Setting a limit never changes whether my map is modified.
 
 ## Other rules

@@ -234,8 +234,9 @@ An operation on one entry or cursor takes constant time on average. Removing an 
 adds amortized time that's logarithmic in the number of cursors. A `Str` that's given for a
 `Text` key is copied for the call.
 
-`rename_keys` takes time in proportion to the map's size, besides your rule's. While it runs, it holds a
-few copies of each key, and none of a value. A history keeps only the keys that changed.
+`rename_keys` takes time in proportion to the keys' total length, besides your rule's. While it runs, it
+holds a few copies of each key, and none of a value. A history keeps only the keys that changed, and undo
+and redo pay only for those.
 
 A map gives memory back once three quarters of its entries, or of its cursors, have gone. So it and its
 snapshots take memory in proportion to what it holds now, however large it has been.

@@ -6,13 +6,27 @@ part of ordered
 // key may be long. `next` is the entry to go just before, or none for the end. `detached` is for
 // the pins that were on the key that this brings back.
 //
-// A rename to a key that another entry has gives that entry the old key, as `trade_key` does.
+// In a trade, the entries with those two keys exchange them. A long run of trades may pass the same
+// key along, so that one is pinned.
 type Change<K, V> =
   | insert(key: K, value: V, next: Pin<K>?, detached: Detached?)
   | remove(key: K)
   | set(key: K, value: V)
   | rename(key: K, new_key: K, detached: Detached?)
+  | trade(passed: Pin<K>, key: K)
   | move(key: K, next: Pin<K>?)
+
+fn Change.pin(self) -> Pin<K>? {
+  match self {
+    :insert(_, _, next, _) | :move(_, next) => next
+    :trade(passed, _) => passed
+    :remove(_) | :set(_, _) | :rename(_, _, _) => none
+  }
+}
+
+fn Change.detached(self) -> Detached? {
+  if self is :insert(_, _, _, detached) | :rename(_, _, detached) { detached } else { none }
+}
 
 // A stack of changes, whose last is the first to apply.
 type Step<K, V> = List<Change<K, V>>
@@ -27,7 +41,6 @@ fn OrderedMap.apply<K: Key + Copy, V>(
   claim identical(@contents(), after_change((old self).contents(), old change))
   claim identical(after_change(@contents(), result), (old self).contents())
   claim @keeps_handles(old self)
-  claim if old change is :rename(key, new_key, _) { @has_traded(old self, key, new_key) }
 
   spec was = old self
   match take change {
@@ -56,17 +69,15 @@ fn OrderedMap.apply<K: Key + Copy, V>(
     }
     :rename(key, new_key, returning) => {
       slot = @known_slot(key)
-      var detached = pins.detach(slot)
-      if @slot_of(new_key) is some(holder) {
-        pins.attach(pins.detach(holder), slot)
-        pins.attach(detached.take(), holder)
-      } else {
-        pins.attach(returning, slot)
-      }
-
-      @trade_key(key, new_key)
+      @rename(key, new_key) catch _ { panic("a change fits its map") }
+      detached = pins.detach(slot)
+      pins.attach(returning, slot)
       proof rename_is_reversed(was, self, key, new_key, returning, detached)
       :rename(new_key, key, detached)
+    }
+    :trade(passed, key) => {
+      @trade_keys(pinned_slot(pins, passed), @known_slot(key))
+      :trade(passed, key)
     }
     :move(key, next) => {
       old_next = @pin(@chain.after(@known_slot(key)), edit pins)
@@ -101,8 +112,8 @@ fn OrderedMap.flip<K: Key + Copy, V>(edit self, edit step: Step<K, V>, edit pins
 // Drops a step that will never be applied.
 fn forget<K: Key, V>(take step: Step<K, V>, edit pins: PinTable<K>) {
   for change in step {
-    if change is :insert(_, _, next, _) | :move(_, next) { pins.release(next) }
-    if change is :insert(_, _, _, detached) | :rename(_, _, detached) { pins.discard(detached) }
+    pins.release(change.pin())
+    pins.discard(change.detached())
   }
 }
 
@@ -113,9 +124,13 @@ fn OrderedMap.pin(self, place: Place, edit pins: PinTable<K>) -> Pin<K>? {
   pins.pin(slot, proof_only(@slot_keys.key_at(slot)))
 }
 
+fn pinned_slot<K: Key>(pins: PinTable<K>, pin: Pin<K>) -> Slot {
+  pins.slot(pin.id) else panic("a change fits its map")
+}
+
 // Releases a pin, and returns its key's place.
 fn unpin<K: Key>(edit pins: PinTable<K>, pin: Pin<K>?) -> Place {
-  slot = pins.slot((try pin).id) else panic("a change fits its map")
+  slot = pinned_slot(pins, try pin)
   pins.release(pin)
   slot
 }
@@ -183,14 +198,12 @@ spec fn after_change<K: Key, V>(pairs: [(K, V)], change: Change<K, V>) -> [(K, V
     }
     :rename(key, new_key, _) => {
       at = index_of(pairs, key)
-      if at == pairs.size { return pairs }
-      holder = index_of(pairs, new_key)
-      renamed = pairs.with_item_at(at, (new_key, pairs[at].1))
-      if holder < pairs.size {
-        renamed.with_item_at(holder, (key, pairs[holder].1))
-      } else {
-        renamed
-      }
+      if at < pairs.size { pairs.with_item_at(at, (new_key, pairs[at].1)) } else { pairs }
+    }
+    :trade(passed, key) => {
+      (a, b) = (index_of(pairs, key_of(passed)), index_of(pairs, key))
+      if a == pairs.size or b == pairs.size { return pairs }
+      pairs.with_item_at(a, (pairs[b].0, pairs[a].1)).with_item_at(b, (pairs[a].0, pairs[b].1))
     }
     :move(key, next) => {
       at = index_of(pairs, key)

@@ -4,7 +4,7 @@
 pub module
 
 import format { Coded, Format, Levels, Reader }
-import ./core/chain { Chain, Place, Slot, is_at, is_moved, landing }
+import ./core/chain { Chain, Place, Slot, is_at, is_moved, landing, swapped }
 import ./core/cursor_table { CursorId, CursorTable }
 import ./core/peak { Peak }
 import ./core/pin_table { Detached, Pin, PinTable }

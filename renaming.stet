@@ -21,15 +21,9 @@ pub fn OrderedMap.rename_keys<K: Key + Copy, V, E>(
 
   claim if succeeds { result == count_changes(was.order, @order) }
 
-  (new_keys, changed) = plan_renaming(@keys(), rule)
-  for rank, slot in @chain.slots() {
-    invariant @keeps_slots(was)
-    invariant every earlier in 0..rank { @order[earlier] == new_keys[earlier] }
-
-    if @slot_keys.key_at(slot) == new_keys[rank] { continue }
-    @trade_key(copy @slot_keys.key_at(slot), new_keys[rank])
-  }
-
+  (new_keys, changed) = plan_renaming(@keys(), @chain, rule)
+  @order = proof_only(in_order(new_keys, @chain))
+  @slot_keys = new_keys
   changed
 }
 
@@ -65,18 +59,45 @@ pub spec fn OrderedMap.differs_only_in_keys(self, was: OrderedMap<K, V>) -> Bool
     }
 }
 
-// Returns the keys that `rule` gives for these, and how many of them are changes. `rule` takes its
-// key, since otherwise its result might borrow from that, and a Str couldn't be a key.
+// Returns the key that `rule` gives for each slot, and how many of those are changes. `keys` are in
+// the chain's order.
 fn plan_renaming<K: Key + Copy, E>(
   take keys: List<K>,
+  chain: Chain,
   rule: fn(take K) -> K fails E,
-) -> (List<K>, Size) fails E | Refusal {
+) -> (Set<K>, Size) fails E | Refusal {
+  from keys, rule
+  proved require chain.order.size == keys.size
   spec given = old keys
   claim succeeds == can_rename(given, rule)
   claim if succeeds {
-    is_renaming(given, result.0, rule) and result.0.all_distinct(key => key)
+    result.0.size == given.size and is_renaming(given, in_order(result.0, chain), rule)
   }
 
+  claim if succeeds { result.1 == count_changes(given, in_order(result.0, chain)) }
+
+  (by_rank, changed) = apply_rule(keys, rule)
+  var by_slot = Set<K>()
+  by_slot.reserve(by_rank.size)
+  for slot, rank in chain.slot_ranks() {
+    invariant by_slot.size == slot
+    invariant every earlier in 0..slot { by_slot.key_at(earlier) == by_rank[chain.ranks[earlier]] }
+
+    if not by_slot.put(by_rank[rank]) { fail Refusal.duplicate_key }
+  }
+
+  (by_slot, changed)
+}
+
+// Returns the keys that `rule` gives for these, and how many of them are changes. `rule` takes its
+// key, since otherwise its result might borrow from that, and a Str couldn't be a key.
+fn apply_rule<K: Key + Copy, E>(
+  take keys: List<K>,
+  rule: fn(take K) -> K fails E,
+) -> (List<K>, Size) fails E {
+  spec given = old keys
+  claim if fails { not can_rename(given, rule) }
+  claim if succeeds { is_renaming(given, result.0, rule) }
   claim if succeeds { result.1 == count_changes(given, result.0) }
 
   var new_keys = List<K>(), changed: Size = 0
@@ -89,70 +110,33 @@ fn plan_renaming<K: Key + Copy, E>(
     new_keys.push(new_key)
   }
 
-  if Set.of(new_keys).size < new_keys.size { fail Refusal.duplicate_key }
   (new_keys, changed)
 }
 
-// Gives `key`'s entry a new key. If another entry has that one, it gets `key` in exchange, so even
-// a cycle of renames can be made one at a time, with no spare key.
-fn OrderedMap.trade_key<K: Key + Copy, V>(edit self, key: K, take new_key: K) {
-  spec was = old self
-  claim @has_traded(was, key, old new_key)
+spec fn in_order<K: Key>(slot_keys: Set<K>, chain: Chain) -> List<K> {
+  require slot_keys.size == chain.order.size
 
-  slot = @known_slot(key)
-  spec renamed = @order.with_item_at(@rank(key), new_key)
-  if @slot_of(new_key) is some(holder) {
-    @order = proof_only(renamed.with_item_at(@rank(new_key), key))
-    swap_positions(edit @slot_keys, min(slot, holder), max(slot, holder))
-  } else {
-    @order = proof_only(renamed)
-    @slot_keys.put(new_key)
-    @slot_keys.swap_remove(key)
-  }
+  chain.order.map(slot => slot_keys.key_at(slot))
 }
 
-// Whether each slot has the value, the place and the cursors that it had in `was`.
-spec fn OrderedMap.keeps_slots(self, was: OrderedMap<K, V>) -> Bool {
-  identical((@slot_values, @chain, @cursors), (was.slot_values, was.chain, was.cursors))
+// Gives each of two entries the other's key. It's the entries that change slots, since a Set can
+// only swap two keys by way of its last one, which may be long.
+fn OrderedMap.trade_keys(edit self, a: Slot, b: Slot) {
+  require a < @size() and b < @size()
+  claim @has_traded(old self, a, b)
+
+  @order = proof_only(swapped(@order, @chain.rank(a), @chain.rank(b)))
+  @slot_values.swap(a, b)
+  @chain.swap(a, b)
+  spare = @slot_keys.size
+  @cursors.move_all(a, spare)
+  @cursors.move_all(b, a)
+  @cursors.move_all(spare, b)
 }
 
-// Whether `new_key` is where `key` was in the order, and `key` is wherever `new_key` was.
-spec fn OrderedMap.has_traded(self, was: OrderedMap<K, V>, key: K, new_key: K) -> Bool {
-  was.has(key) and @keeps_slots(was) and every rank, now in @order {
-    now
-      == if rank == was.rank(key) {
-        new_key
-      } else if rank == was.rank(new_key) {
-        key
-      } else {
-        was.order[rank]
-      }
-  }
-}
-
-// A Set can only swap a key with its last one, so this goes by way of that.
-fn swap_positions<K: Key + Copy>(edit keys: Set<K>, low: Slot, high: Slot) {
-  require low <= high < keys.size
-  claim is_swapped(old keys, keys, low, high)
-
-  if low == high { return }
-  swap_with_last(edit keys, high)
-  swap_with_last(edit keys, low)
-  swap_with_last(edit keys, high)
-}
-
-fn swap_with_last<K: Key + Copy>(edit keys: Set<K>, position: Slot) {
-  require position < keys.size
-  claim is_swapped(old keys, keys, position, keys.size - 1)
-
-  key: K = copy keys.key_at(position)
-  keys.swap_remove(key)
-  keys.put(key)
-}
-
-// Whether `now` is `was` with the keys at two positions swapped.
-spec fn is_swapped<K: Key>(was: Set<K>, now: Set<K>, a: Int, b: Int) -> Bool {
-  now.size == was.size and 0 <= a < was.size and 0 <= b < was.size and every at in 0..now.size {
-    now.key_at(at) == was.key_at(if at == a { b } else if at == b { a } else { at })
-  }
+// Whether the keys in two slots have changed places in the order, and nothing else has.
+spec fn OrderedMap.has_traded(self, was: OrderedMap<K, V>, a: Slot, b: Slot) -> Bool {
+  identical(@slot_keys, was.slot_keys)
+    and @chain.ranks == swapped(was.chain.ranks, a, b)
+    and @differs_only_in_keys(was)
 }

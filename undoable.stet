@@ -152,7 +152,6 @@ pub fn UndoableMap.seek(edit self, cursor: Cursor, key: K) fails Refusal {
 // Every edit changes the entries through this, so the history misses none.
 fn UndoableMap.make(edit self, take change: Change<K, V>) {
   claim @keeps_history(old self) and @has_open_edits()
-  claim if old change is :rename(key, new_key, _) { @map.has_traded(old @map, key, new_key) }
 
   @open.push(@map.apply(change, edit @pins))
 }

@@ -78,13 +78,22 @@ pub fn UndoableMap.rename_keys<K: Key + Copy, V: Copy, E>(
 
   claim if succeeds { result == count_changes(was.order, @map.order) }
 
-  (new_keys, changed) = plan_renaming(@map.keys(), rule)
-  for rank, slot in @map.chain.slots() {
-    invariant @map.keeps_slots(was) and @keeps_history(old self)
-    invariant every earlier in 0..rank { @map.order[earlier] == new_keys[earlier] }
+  (new_keys, changed) = plan_renaming(@map.keys(), @map.chain, rule)
 
-    if @map.slot_keys.key_at(slot) == new_keys[rank] { continue }
-    @make(:rename(@map.slot_keys.key_at(slot), new_keys[rank], none))
+  // A trade sends an entry to the slot that has its new key, and brings another here. This has the
+  // slot that each entry started in.
+  var origins: List<Slot> = List.filled_by(@size(), slot => slot)
+  for slot in 0..@size() {
+    while @map.slot_keys.key_at(slot) != new_keys.key_at(origins[slot]) {
+      new_key: K = copy new_keys.key_at(origins[slot])
+      if @map.slot_of(new_key) is some(holder) {
+        passed = @pins.pin(slot, proof_only(@map.slot_keys.key_at(slot)))
+        @make(:trade(passed, new_key))
+        origins.swap(slot, holder)
+      } else {
+        @make(:rename(@map.slot_keys.key_at(slot), new_key, none))
+      }
+    }
   }
 
   changed

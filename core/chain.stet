@@ -93,6 +93,22 @@ pub fn Chain.slots(self) -> List<Slot> {
   slots
 }
 
+// Lists how many slots come before each one.
+pub fn Chain.slot_ranks(self) -> List<Size> {
+  claim result.size == @ranks.size and every slot, rank in result { rank == @ranks[slot] }
+
+  var ranks = List<Size>.filled(@ring.links.size, 0)
+  for rank, slot in @slots() {
+    invariant every other, found in ranks {
+      if @ranks[other] < rank { found == @ranks[other] }
+    }
+
+    ranks[slot] = rank
+  }
+
+  ranks
+}
+
 // Adds the first unused slot, just before `next`.
 pub fn Chain.insert_before(edit self, next: Place) {
   require @has(next)
@@ -124,6 +140,21 @@ pub fn Chain.move_before(edit self, slot: Slot, next: Place) {
   spec others = @order.without(source)
   @order = proof_only(others[..target] + [slot] + others[target..])
   @ranks = proof_only(@ranks.map(rank => rank_after_move(rank, source, target)))
+}
+
+// Puts each of two slots where the other was.
+pub fn Chain.swap(edit self, a: Slot, b: Slot) {
+  require @has(a) and @has(b)
+  claim @ranks == swapped(old @ranks, a, b)
+
+  next = @after(a)
+  @move_before(a, b)
+  @move_before(b, if next == b { a } else { next })
+}
+
+pub spec fn swapped<T: Exact>(items: [T], a: Int, b: Int) -> [T] {
+  if not (0 <= a < items.size and 0 <= b < items.size) { return items }
+  items.with_item_at(a, items[b]).with_item_at(b, items[a])
 }
 
 // The index at which an item lands when it's moved from `source` to just before the item at `next`.

@@ -22,3 +22,11 @@ test "the highest slot takes a removed one's number, and not its place" {
   chain.swap_remove(0)
   expect chain.slots().is_empty()
 }
+
+test "two slots swap places, even if they're neighbors or the same" {
+  var chain = chain_of(4), expected = chain.slots()
+  (a, b) = (each(0..4), each(0..4))
+  chain.swap(a, b)
+  expected.swap(a, b)
+  expect chain.slots() == expected
+}

@@ -66,7 +66,7 @@ proof fn rename_is_reversed<K: Key, V>(
   returning: Detached?,
   detached: Detached?,
 ) {
-  require now.has_traded(was, key, new_key)
+  require was.has(key) and now.order == was.order.with_item_at(was.rank(key), new_key)
   require now.differs_only_in_keys(was)
   claim identical(now.contents(), after_change(was.contents(), :rename(key, new_key, returning)))
   claim identical(after_change(now.contents(), :rename(new_key, key, detached)), was.contents())

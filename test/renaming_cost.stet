@@ -5,7 +5,7 @@ import ordered { OrderedMap }
 import random
 import tasks
 
-const size = 1000
+const size = 4000
 
 // What a rule does with the key.
 type Fate = kept | passed_on | dropped | introduced
@@ -55,7 +55,7 @@ fn main() -> u8 {
   for fate in Fate.all {
     for seed in 0..6 {
       short = renaming_time(1, fate, seed)
-      huge = tasks.isolated(limits: limits, () => renaming_time(32_000_000, fate, seed))
+      huge = tasks.isolated(limits: limits, () => renaming_time(8_000_000, fate, seed))
       Console.print("with a key that's {fate}, it took {short} if short, and {huge} if huge")
       if huge > short * 3 + 1s { return 1 }
     }

@@ -207,11 +207,11 @@ test "steps that are canceled, discarded or forgotten leave nothing behind" {
   })
 }
 
-type Shuffle = remove | insert | move | rename | end_step | cancel_step | undo | redo
+type Shuffle = remove | insert | move | rename | rename_keys | end_step | cancel_step | undo | redo
 
 // Each edit is made for many keys, so that whatever it leaves behind is noticed.
 fn shuffle(edit draft: UndoableMap<Int, Int>, action: Shuffle, edit rng: random.Rng) {
-  for _ in 0..300 {
+  for _ in 0..if action is :rename_keys { 1 } else { 300 } {
     (key, other) = (rng.below(many), rng.below(many))
     {
       match action {
@@ -219,6 +219,7 @@ fn shuffle(edit draft: UndoableMap<Int, Int>, action: Shuffle, edit rng: random.
         :insert => draft.insert_before(other, key, 0)
         :move => draft.move_before(other, key)
         :rename => draft.rename(key, other)
+        :rename_keys => draft.rename_keys(number => number ^ 1)
         :end_step => draft.end_step()
         :cancel_step => draft.cancel_step()
         :undo => draft.undo()
