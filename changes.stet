@@ -38,15 +38,17 @@ fn OrderedMap.apply<K: Key + Copy, V>(
   take change: Change<K, V>,
   edit pins: PinTable<K>,
 ) -> Change<K, V> {
+  proved require @has_pins(pins) and change.is_known_to(pins)
   claim identical(@contents(), after_change((old self).contents(), old change))
   claim identical(after_change(@contents(), result), (old self).contents())
-  claim @keeps_handles(old self)
+  claim @keeps_handles(old self) and @has_rekeyed(old self, old change, old pins)
+  claim @has_pins(pins) and result.is_known_to(pins) and pins.keeps_ids(old pins)
 
   spec was = old self
   match take change {
     :insert(key, value, next, detached) => {
       spec new_value = value
-      @add_entry(key, value, unpin(edit pins, next))
+      @add_entry(key, value, @unpin(next, edit pins))
       pins.attach(detached, @size() - 1)
       proof insert_is_reversed(was, self, key, new_value, next, detached)
       :remove(key)
@@ -69,19 +71,22 @@ fn OrderedMap.apply<K: Key + Copy, V>(
     }
     :rename(key, new_key, returning) => {
       slot = @known_slot(key)
-      @rename(key, new_key) catch _ { panic("a change fits its map") }
+      if @has(new_key) { panic("a change fits its map") }
+      @replace_key(key, new_key)
       detached = pins.detach(slot)
       pins.attach(returning, slot)
       proof rename_is_reversed(was, self, key, new_key, returning, detached)
       :rename(new_key, key, detached)
     }
     :trade(passed, key) => {
-      @trade_keys(pinned_slot(pins, passed), @known_slot(key))
+      (a, b) = (pinned_slot(pins, passed), @known_slot(key))
+      @trade_keys(a, b)
+      proof trade_is_reversed(was, self, passed, key, a, b)
       :trade(passed, key)
     }
     :move(key, next) => {
       old_next = @pin(@chain.after(@known_slot(key)), edit pins)
-      @move_entry(key, unpin(edit pins, next)) catch _ { panic("a change fits its map") }
+      @move_entry(key, @unpin(next, edit pins)) catch _ { panic("a change fits its map") }
       proof move_is_reversed(was, self, key, next, old_next)
       :move(key, old_next)
     }
@@ -91,8 +96,10 @@ fn OrderedMap.apply<K: Key + Copy, V>(
 // Applies a step's changes, last first, and leaves in it those that take them back. So one call
 // undoes it, and the next redoes it.
 fn OrderedMap.flip<K: Key + Copy, V>(edit self, edit step: Step<K, V>, edit pins: PinTable<K>) {
+  proved require @has_pins(pins) and knows(pins, step)
   claim leads(old step, old self, self) and leads(step, self, old self)
   claim @keeps_handles(old self)
+  claim @has_pins(pins) and knows(pins, step) and pins.keeps_ids(old pins)
 
   var opposite = Step<K, V>()
   opposite.reserve(step.size)
@@ -101,6 +108,8 @@ fn OrderedMap.flip<K: Key + Copy, V>(edit self, edit step: Step<K, V>, edit pins
 
     // At every point, the changes that have been gathered lead back to the start.
     invariant leads(opposite, self, old self)
+    invariant @has_pins(pins) and pins.keeps_ids(old pins)
+    invariant knows(pins, step) and knows(pins, opposite)
     decreases step.size
 
     opposite.push(@apply(change, edit pins))
@@ -111,7 +120,11 @@ fn OrderedMap.flip<K: Key + Copy, V>(edit self, edit step: Step<K, V>, edit pins
 
 // Drops a step that will never be applied.
 fn forget<K: Key, V>(take step: Step<K, V>, edit pins: PinTable<K>) {
+  claim pins.is_within(old pins)
+
   for change in step {
+    invariant pins.is_within(old pins)
+
     pins.release(change.pin())
     pins.discard(change.detached())
   }
@@ -120,8 +133,12 @@ fn forget<K: Key, V>(take step: Step<K, V>, edit pins: PinTable<K>) {
 fn OrderedMap.known_slot(self, key: K) -> Slot { @slot_of(key) else panic("a change fits its map") }
 
 fn OrderedMap.pin(self, place: Place, edit pins: PinTable<K>) -> Pin<K>? {
+  proved require @has_pins(pins) and @chain.has(place)
+  claim @has_pins(pins) and pins.keeps_ids(old pins) and @is_place_of(result, place)
+  claim if result is some(pin) { pins.names(pin.id, pin.key()) }
+
   slot = try place
-  pins.pin(slot, proof_only(@slot_keys.key_at(slot)))
+  pins.pin(slot, @slot_keys.key_at(slot))
 }
 
 fn pinned_slot<K: Key>(pins: PinTable<K>, pin: Pin<K>) -> Slot {
@@ -129,13 +146,58 @@ fn pinned_slot<K: Key>(pins: PinTable<K>, pin: Pin<K>) -> Slot {
 }
 
 // Releases a pin, and returns its key's place.
-fn unpin<K: Key>(edit pins: PinTable<K>, pin: Pin<K>?) -> Place {
+fn OrderedMap.unpin(self, pin: Pin<K>?, edit pins: PinTable<K>) -> Place {
+  proved require @has_pins(pins) and if pin is some(held) { pins.names(held.id, held.key()) }
+  claim @has_pins(pins) and pins.keeps_ids(old pins) and @is_place_of(pin, result)
+
   slot = pinned_slot(pins, try pin)
   pins.release(pin)
   slot
 }
 
-spec fn key_of<K>(pin: Pin<K>?) -> K? { (try pin).key }
+spec fn key_of<K>(pin: Pin<K>?) -> K? { (try pin).key() }
+
+spec fn OrderedMap.is_place_of(self, pin: Pin<K>?, place: Place) -> Bool {
+  if place is some(slot) {
+    slot < @size() and pin is some(held) and held.key() == @slot_keys.key_at(slot)
+  } else {
+    pin is none
+  }
+}
+
+// Whether every id's slot has the key that the id stands for.
+spec fn OrderedMap.has_pins(self, pins: PinTable<K>) -> Bool {
+  every id: PinId {
+    if pins.slot(id) is some(slot) { slot < @size() and pins.names(id, @slot_keys.key_at(slot)) }
+  }
+}
+
+// Whether a change's ids stand for the keys that it means.
+spec fn Change.is_known_to<K: Key, V>(self, pins: PinTable<K>) -> Bool {
+  (if @pin() is some(pin) { pins.names(pin.id, pin.key()) })
+    and if self is :insert(key, _, _, some(detached)) | :rename(_, key, some(detached)) {
+      pins.names(detached.id, key)
+    }
+}
+
+spec fn knows<K: Key, V>(pins: PinTable<K>, step: [Change<K, V>]) -> Bool {
+  every change in step { change.is_known_to(pins) }
+}
+
+// What `rename_keys` needs to know of the slots after a rename or a trade.
+spec fn OrderedMap.has_rekeyed(
+  self,
+  was: OrderedMap<K, V>,
+  change: Change<K, V>,
+  pins: PinTable<K>,
+) -> Bool {
+  match change {
+    :rename(key, new_key, _) => was.slot_of(key) is some(slot) and @has_renamed(was, slot, new_key)
+    :trade(passed, key) =>
+      pins.slot(passed.id) is some(a) and was.slot_of(key) is some(b) and @has_traded(was, a, b)
+    else => true
+  }
+}
 
 // For claims: the keys with their values, in order. This is what `pairs` returns.
 pub spec fn OrderedMap.contents(self) -> List<(K, V)> {

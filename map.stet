@@ -132,11 +132,7 @@ pub fn OrderedMap.rename(edit self, key: K, take new_key: K) fails Refusal {
   if not @has(key) { fail :missing_key }
   if new_key == key { return }
   if @has(new_key) { fail :duplicate_key }
-  @order = proof_only(@order.with_item_at(@rank(key), new_key))
-
-  // The new key is the Set's last, so removing the old one drops it into that very slot.
-  @slot_keys.put(new_key)
-  @slot_keys.swap_remove(key)
+  @replace_key(key, new_key)
 }
 
 // Removes a key and returns its value. The other entries keep their order.
@@ -292,6 +288,19 @@ fn OrderedMap.add_entry(edit self, take key: K, take value: V, next: Place) {
   @slot_keys.put(key)
   @slot_values.push(value)
   @chain.insert_before(next)
+}
+
+fn OrderedMap.replace_key(edit self, key: K, take new_key: K) {
+  proved require @has(key) and not @has(new_key)
+  spec was = old self
+  claim @order == was.order.with_item_at(was.rank(key), old new_key)
+  claim was.slot_of(key) is some(slot) and @has_renamed(was, slot, old new_key)
+
+  @order = proof_only(@order.with_item_at(@rank(key), new_key))
+
+  // The new key is the Set's last, so removing the old one drops it into that very slot.
+  @slot_keys.put(new_key)
+  @slot_keys.swap_remove(key)
 }
 
 fn OrderedMap.pop<K: Key + Copy, V>(edit self, place: Place) -> (K, V)? {

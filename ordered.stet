@@ -7,7 +7,7 @@ import format { Coded, Format, Levels, Reader }
 import ./core/chain { Chain, Place, Slot, is_at, is_moved, landing, swapped }
 import ./core/cursor_table { CursorId, CursorTable }
 import ./core/peak { Peak }
-import ./core/pin_table { Detached, Pin, PinTable }
+import ./core/pin_table { Detached, Pin, PinId, PinTable }
 
 part map, walking, placing, renaming, cursors, combining, set, formats, saving, proofs/trimming
 part changes, undoable, undoable_edits, steps, proofs/reversing

@@ -21,9 +21,9 @@ pub fn OrderedMap.rename_keys<K: Key + Copy, V, E>(
 
   claim if succeeds { result == count_changes(was.order, @order) }
 
-  (new_keys, changed) = plan_renaming(@keys(), @chain, rule)
-  @order = proof_only(in_order(new_keys, @chain))
-  @slot_keys = new_keys
+  Renaming { slot_keys, changed, order } = plan_renaming(@keys(), @chain, rule)
+  @slot_keys = slot_keys
+  @order = order
   changed
 }
 
@@ -59,22 +59,29 @@ pub spec fn OrderedMap.differs_only_in_keys(self, was: OrderedMap<K, V>) -> Bool
     }
 }
 
-// Returns the key that `rule` gives for each slot, and how many of those are changes. `keys` are in
-// the chain's order.
+// What a map's fields would be after renaming, and how many of its keys would have changed.
+type Renaming<K: Key> { slot_keys: Set<K>, order: ProofOnly<List<K>>, changed: Size }
+
+// `keys` are in the chain's order.
 fn plan_renaming<K: Key + Copy, E>(
   take keys: List<K>,
   chain: Chain,
   rule: fn(take K) -> K fails E,
-) -> (Set<K>, Size) fails E | Refusal {
+) -> Renaming<K> fails E | Refusal {
   from keys, rule
   proved require chain.order.size == keys.size
   spec given = old keys
   claim succeeds == can_rename(given, rule)
   claim if succeeds {
-    result.0.size == given.size and is_renaming(given, in_order(result.0, chain), rule)
+    result.order.size == given.size
+      and every rank, key in given { rule(key) returns new_key and result.order[rank] == new_key }
   }
 
-  claim if succeeds { result.1 == count_changes(given, in_order(result.0, chain)) }
+  claim if succeeds { result.changed == count_changes(given, result.order) }
+  claim if succeeds {
+    result.slot_keys.size == given.size
+      and every rank, slot in chain.order { result.slot_keys.key_at(slot) == result.order[rank] }
+  }
 
   (by_rank, changed) = apply_rule(keys, rule)
   var by_slot = Set<K>()
@@ -86,7 +93,7 @@ fn plan_renaming<K: Key + Copy, E>(
     if not by_slot.put(by_rank[rank]) { fail Refusal.duplicate_key }
   }
 
-  (by_slot, changed)
+  Renaming { slot_keys: by_slot, order: proof_only(by_rank), changed }
 }
 
 // Returns the keys that `rule` gives for these, and how many of them are changes. `rule` takes its
@@ -96,7 +103,7 @@ fn apply_rule<K: Key + Copy, E>(
   rule: fn(take K) -> K fails E,
 ) -> (List<K>, Size) fails E {
   spec given = old keys
-  claim if fails { not can_rename(given, rule) }
+  claim succeeds == every key in given { rule(key) returns _ }
   claim if succeeds { is_renaming(given, result.0, rule) }
   claim if succeeds { result.1 == count_changes(given, result.0) }
 
@@ -111,12 +118,6 @@ fn apply_rule<K: Key + Copy, E>(
   }
 
   (new_keys, changed)
-}
-
-spec fn in_order<K: Key>(slot_keys: Set<K>, chain: Chain) -> List<K> {
-  require slot_keys.size == chain.order.size
-
-  chain.order.map(slot => slot_keys.key_at(slot))
 }
 
 // Gives each of two entries the other's key. It's the entries that change slots, since a Set can
@@ -138,5 +139,33 @@ fn OrderedMap.trade_keys(edit self, a: Slot, b: Slot) {
 spec fn OrderedMap.has_traded(self, was: OrderedMap<K, V>, a: Slot, b: Slot) -> Bool {
   identical(@slot_keys, was.slot_keys)
     and @chain.ranks == swapped(was.chain.ranks, a, b)
+    and @order == swapped(was.order, was.chain.rank(a), was.chain.rank(b))
     and @differs_only_in_keys(was)
+}
+
+// Whether a slot has a new key, and nothing else has changed.
+spec fn OrderedMap.has_renamed(self, was: OrderedMap<K, V>, slot: Slot, new_key: K) -> Bool {
+  identical((@slot_values, @chain, @cursors), (was.slot_values, was.chain, was.cursors))
+    and every at in 0..@size() {
+      @slot_keys.key_at(at) == if at == slot { new_key } else { was.slot_keys.key_at(at) }
+    }
+}
+
+// Whether each slot's entry is the one that `was` had in its origin, and those below `done` have
+// their new keys.
+spec fn OrderedMap.is_partly_renamed(
+  self,
+  was: OrderedMap<K, V>,
+  new_keys: Set<K>,
+  origins: [Slot],
+  done: Int,
+) -> Bool {
+  @differs_only_in_keys(was)
+    and origins.size == @size()
+    and new_keys.size == @size()
+    and every slot, origin in origins {
+      origin < @size()
+        and @chain.ranks[slot] == was.chain.ranks[origin]
+        and if slot < done { @slot_keys.key_at(slot) == new_keys.key_at(origin) }
+    }
 }

@@ -18,7 +18,11 @@ pub fn UndoableMap.end_step(edit self) {
   if @done < @limit {
     @done += 1
   } else {
+    spec all = @steps
+    prove every index in 0..all.size { knows(@pins, all[index]) }
     if @steps.pop_front() is some(step) { forget(step, edit @pins) }
+    prove every index in 0..@steps.size { identical(@steps[index], all[index + 1]) }
+    prove every index in 0..all.size { knows(@pins, all[index]) }
     @points = proof_only(@points[1..])
     @mark = if @mark is some(at) { Size.of(at - 1) } else { none }
   }
@@ -122,6 +126,7 @@ fn UndoableMap.discard_redo(edit self) {
   if @mark is some(at) and at > @done { @mark = none }
   while @steps.size > @done {
     invariant identical(@steps.items(), was.steps.items()[..@steps.size])
+    invariant @pins.is_within(was.pins)
     decreases @steps.size
 
     if @steps.pop_back() is some(step) { forget(step, edit @pins) }

@@ -32,6 +32,8 @@ pub type UndoableMap<K: Key + Copy, V: Copy> {
     }
   }
   claim if @mark is some(at) { at < @points.size and @points[at].has_entries_of(@saved) }
+  claim @map.has_pins(@pins) and knows(@pins, @open)
+  claim every index in 0..@steps.size { knows(@pins, @steps[index]) }
   // Only these calls affect what can be undone or redone, or the mark.
   claim every pub method except [end_step, undo, redo, mark_saved, set_limit] {
     @keeps_history(old self)
@@ -151,7 +153,9 @@ pub fn UndoableMap.seek(edit self, cursor: Cursor, key: K) fails Refusal {
 
 // Every edit changes the entries through this, so the history misses none.
 fn UndoableMap.make(edit self, take change: Change<K, V>) {
+  proved require change.is_known_to(@pins)
   claim @keeps_history(old self) and @has_open_edits()
+  claim @map.has_rekeyed(old @map, old change, old @pins)
 
   @open.push(@map.apply(change, edit @pins))
 }

@@ -78,16 +78,20 @@ pub fn UndoableMap.rename_keys<K: Key + Copy, V: Copy, E>(
 
   claim if succeeds { result == count_changes(was.order, @map.order) }
 
-  (new_keys, changed) = plan_renaming(@map.keys(), @map.chain, rule)
+  Renaming { slot_keys: new_keys, order, changed } = plan_renaming(@map.keys(), @map.chain, rule)
 
   // A trade sends an entry to the slot that has its new key, and brings another here. This has the
   // slot that each entry started in.
   var origins: List<Slot> = List.filled_by(@size(), slot => slot)
   for slot in 0..@size() {
+    invariant @keeps_history(old self) and @map.is_partly_renamed(was, new_keys, origins, slot)
+
     while @map.slot_keys.key_at(slot) != new_keys.key_at(origins[slot]) {
+      invariant @keeps_history(old self) and @map.is_partly_renamed(was, new_keys, origins, slot)
+
       new_key: K = copy new_keys.key_at(origins[slot])
       if @map.slot_of(new_key) is some(holder) {
-        passed = @pins.pin(slot, proof_only(@map.slot_keys.key_at(slot)))
+        passed = @pins.pin(slot, @map.slot_keys.key_at(slot))
         @make(:trade(passed, new_key))
         origins.swap(slot, holder)
       } else {
@@ -96,6 +100,8 @@ pub fn UndoableMap.rename_keys<K: Key + Copy, V: Copy, E>(
     }
   }
 
+  prove every rank, slot in @map.chain.order { origins[slot] == was.chain.order[rank] }
+  prove @map.order == order
   changed
 }
 
@@ -116,6 +122,8 @@ pub fn UndoableMap.retain<K: Key + Copy, V: Copy, E>(edit self, keep: fn(K, V) -
     fails E {
   var place = @map.chain.after(none)
   while place is some(slot) {
+    invariant @keeps_history(old self)
+
     place = @map.chain.after(slot)
     if keep(@map.slot_keys.key_at(slot), @map.slot_values[slot]) { continue }
     @make(:remove(@map.slot_keys.key_at(slot)))

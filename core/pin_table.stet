@@ -10,7 +10,13 @@ import ./peak { Peak }
 pub type PinId = Size
 
 // One use of an id. Its holder has to release it, once.
-pub type Pin<K> { pub readonly id: PinId, pub readonly key: ProofOnly<K> }
+pub type Pin<K> { pub readonly id: PinId, pinned: ProofOnly<Pinned<K>> }
+
+// A proof only knows that a Text is valid if it's inside a record.
+type Pinned<K> { key: K }
+
+// For claims: the key that was pinned.
+pub spec fn Pin.key(self) -> K { @pinned.key }
 
 // The id of a pinned key that has left the map. Its holder has to attach or discard it, once.
 pub type Detached { pub readonly id: PinId }
@@ -27,7 +33,7 @@ pub type PinTable<K: Key> {
   // Every id in `id_at` has a row, so the peak of `rows` does for both.
   peak: Peak = Peak.new(),
   // For claims: the key that each id stands for.
-  pub readonly keys: ProofOnly<List<K>> = proof_only([]),
+  pub readonly keys: ProofOnly<List<Pinned<K>>> = proof_only([]),
 }
   claim @keys.size == @next_id
   claim every slot: Slot {
@@ -50,24 +56,23 @@ pub fn PinTable.new() -> PinTable<K> {
 pub fn PinTable.slot(self, id: PinId) -> Slot? { (try @rows.get(id)).slot }
 
 // Pins the key that's in a slot.
-pub fn PinTable.pin(edit self, slot: Slot, take key: ProofOnly<K>) -> Pin<K> {
-  spec was = old self
-  claim result.key == old key and @slot(result.id) == slot
-  claim every id: PinId { id == result.id or @slot(id) == was.slot(id) }
-  claim if was.slot(result.id) == slot {
-    @keys == was.keys
-  } else {
-    result.id == was.keys.size and @keys == was.keys + [old key]
+pub fn PinTable.pin(edit self, slot: Slot, key: K) -> Pin<K> {
+  proved require every id: PinId {
+    if @slot(id) == slot { @names(id, key) }
   }
+
+  claim result.key() == key and @names(result.id, key) and @slot(result.id) == slot
+  claim every id: PinId { id == result.id or @slot(id) == (old self).slot(id) }
+  claim @keeps_ids(old self)
 
   id: PinId = @id_at.get_or_insert(slot, @next_id)
   if id == @next_id {
     @next_id += 1
-    @keys = proof_only(@keys + [key])
+    @keys = proof_only(@keys + [Pinned { key }])
   }
 
   @rows.get_or_insert(id, Row { slot }).pins += 1
-  Pin { id, key }
+  Pin { id, pinned: proof_only(Pinned { key }) }
 }
 
 pub fn PinTable.release(edit self, pin: Pin<K>?) {
@@ -79,7 +84,7 @@ pub fn PinTable.release(edit self, pin: Pin<K>?) {
 // Call this when a key leaves its slot. It returns none if the key isn't pinned.
 pub fn PinTable.detach(edit self, slot: Slot) -> Detached? {
   spec was = old self
-  claim @keys == was.keys and if result is some(detached) { was.slot(detached.id) == slot }
+  claim identical(@keys, was.keys) and if result is some(detached) { was.slot(detached.id) == slot }
   claim every id: PinId {
     @slot(id) == if was.slot(id) == slot { none } else { was.slot(id) }
   }
@@ -94,7 +99,7 @@ pub fn PinTable.detach(edit self, slot: Slot) -> Detached? {
 pub fn PinTable.attach(edit self, detached: Detached?, slot: Slot) {
   proved require every id: PinId { @slot(id) != slot }
   spec was = old self
-  claim @keys == was.keys
+  claim identical(@keys, was.keys)
   claim every id: PinId {
     @slot(id) is none or @slot(id) == was.slot(id) or (detached?.id == id and @slot(id) == slot)
   }
@@ -116,11 +121,13 @@ pub fn PinTable.discard(edit self, detached: Detached?) {
 
 // For claims: whether this table is `was`, less any number of ids.
 pub spec fn PinTable.is_within(self, was: PinTable<K>) -> Bool {
-  @keys == was.keys and every id: PinId { @slot(id) is none or @slot(id) == was.slot(id) }
+  identical(@keys, was.keys) and every id: PinId { @slot(id) is none or @slot(id) == was.slot(id) }
 }
 
 // For claims: whether an id stands for that key.
-pub spec fn PinTable.names(self, id: PinId, key: K) -> Bool { id < @keys.size and @keys[id] == key }
+pub spec fn PinTable.names(self, id: PinId, key: K) -> Bool {
+  id < @keys.size and @keys[id].key == key
+}
 
 // For claims: whether each of the ids in `was` still stands for its key.
 pub spec fn PinTable.keeps_ids(self, was: PinTable<K>) -> Bool {

@@ -1,6 +1,6 @@
 test "the pins on a slot follow its key together, until the last is released" {
   var table = PinTable<Int>.new()
-  (first, second) = (table.pin(5, proof_only(0)), table.pin(5, proof_only(0)))
+  (first, second) = (table.pin(5, 0), table.pin(5, 0))
   detached = table.detach(5)
   expect table.slot(first.id) is none and table.detach(5) is none
   table.attach(detached, 2)
@@ -12,10 +12,10 @@ test "the pins on a slot follow its key together, until the last is released" {
 
 test "a pin can be released while its key is out of the map" {
   var table = PinTable<Int>.new()
-  pin = table.pin(5, proof_only(0))
+  pin = table.pin(5, 0)
   detached = table.detach(5)
   table.release(pin)
   table.attach(detached, 5)
   expect table.rows.is_empty() and table.id_at.is_empty()
-  expect table.pin(5, proof_only(0)).id != pin.id
+  expect table.pin(5, 0).id != pin.id
 }

@@ -72,16 +72,33 @@ proof fn rename_is_reversed<K: Key, V>(
   claim identical(after_change(now.contents(), :rename(new_key, key, detached)), was.contents())
 
   index_is_rank(was, key)
-  index_is_rank(was, new_key)
-  index_is_rank(now, key)
   index_is_rank(now, new_key)
   prove now.order[was.rank(key)] == new_key
   prove now.rank(new_key) == was.rank(key)
-  prove if was.has(new_key) { now.order[was.rank(new_key)] == key }
-  prove if now.has(key) { now.order[now.rank(key)] == key }
-  prove now.rank(key) == was.rank(new_key)
   contents_are(now, after_change(was.contents(), :rename(key, new_key, returning)))
   contents_are(was, after_change(now.contents(), :rename(new_key, key, detached)))
+}
+
+proof fn trade_is_reversed<K: Key, V>(
+  was: OrderedMap<K, V>,
+  now: OrderedMap<K, V>,
+  passed: Pin<K>,
+  key: K,
+  a: Slot,
+  b: Slot,
+) {
+  require was.is_place_of(passed, a) and was.slot_of(key) == b and now.has_traded(was, a, b)
+  claim identical(now.contents(), after_change(was.contents(), :trade(passed, key)))
+  claim identical(after_change(now.contents(), :trade(passed, key)), was.contents())
+
+  other = was.slot_keys.key_at(a)
+  index_is_rank(was, key)
+  index_is_rank(was, other)
+  index_is_rank(now, key)
+  index_is_rank(now, other)
+  prove now.rank(key) == was.rank(other) and now.rank(other) == was.rank(key)
+  contents_are(now, after_change(was.contents(), :trade(passed, key)))
+  contents_are(was, after_change(now.contents(), :trade(passed, key)))
 }
 
 proof fn move_is_reversed<K: Key, V>(
