@@ -29,6 +29,7 @@ None.
     place that it had before. When it fails, no key has changed.
 16. `rename_keys`, its undo and its redo pay for each key only a few times, besides what my function takes.
 17. Setting a limit never changes whether my map is modified.
+18. Wherever README.md says that a map or a set is saved and loaded as a standard one is, it is.
 
 ## Other rules
 - For a key that both maps have, a union keeps the right map's value, in the left map's place.
@@ -50,7 +51,8 @@ None.
 - An intersection or a difference keeps the left map's order and values.
 - A combined map has the left map's cursors, and none of the right's.
 - `clear` leaves cursors open, at the end.
-- For the sake of cheap saving, the two kinds of type in README.md (Saving) are refused at build time.
+- For the sake of cheap saving, an untagged case that holds a map is refused at build time, and so is a map
+  that would hide its records' versions. README.md (Saving) has those, and the limits that Stet sets.
 - A map with a history gives a plain map's answers and refusals, and has no `restore`.
 - An edit that writes no value, and leaves the keys and their order as they were, isn't recorded. Writing
   a value is recorded even if it's equal to the old one.

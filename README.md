@@ -150,11 +150,15 @@ And about the history:
 
 ## Saving
 
-JSON and other formats write and read a map as they do a `Map`, in order and without its cursors. But
-the map's format is written by hand, so Stet knows less about it than about a `Map`'s:
+JSON and bytes write and read a map's entries as they do a `Map`'s, and a set's keys as a `Set`'s, in order
+and without cursors or a history. Other formats go through the same code, but aren't tested. Stet knows less
+about these types than about its own, so there are limits, which go for a map with a history too:
 
+- **As a record's field, a map or a set can't be `null`, isn't left out by `omits_defaults`, and can't be
+  flattened.** See [Fields](#fields-that-are-null-left-out-or-flattened) for the way round.
+- Keys and values have to be copyable, and can't be borrowed, as a `Str` is.
 - **A case of a variant with `tag = :untagged` can't hold a map directly.** That doesn't build. Write the
-  variant's format by hand, as in the next section.
+  variant's format by hand, as in [Any JSON document](#any-json-document).
 - **An `OrderedMap<K, List<Folder>>` can't be saved by itself** if Folder says `is_saved = true` and
   there's a map inside the values. The same goes with an optional or a `Frozen` in the List's place.
   That doesn't build either. Declare `type Folders = distinct List<Folder>`, and give it a line with
@@ -164,6 +168,43 @@ the map's format is written by hand, so Stet knows less about it than about a `M
   inside your map does, and you have to judge the second yourself.
 - A `casing` on your record's line isn't checked against the records inside its maps, so give those
   their own lines.
+
+### Fields that are null, left out or flattened
+
+Stet lets only its own collections do these things, and a package can't opt in. So `null` for a map or a
+set is refused even if the field's default is empty, whatever the error advises. An empty one is always
+saved, and a `format.Flat` of a map doesn't build. A field that's missing does get its default.
+
+If you need any of the three, describe the file with a record of `Map`s and `Set`s, and make that your
+record's stand-in. The order is kept both ways. Options such as `omits_defaults` go on the file's line.
+
+```stet
+import format { Flat }
+import json { Json }
+import you/ordered { OrderedMap, OrderedSet, UndoableMap }
+
+data Page { m: OrderedMap<Text, Int>, s: OrderedSet<Text>, rest: UndoableMap<Text, Int> }
+data PageFile { m: Map<Text, Int> = Map(), s: Set<Text> = Set(), rest: Flat<Map<Text, Int>> }
+
+PageFile is Json { omits_defaults = true }
+
+Page is StandIn {
+  fn stand_in(self) -> PageFile {
+    PageFile { m: @m.stand_in(), s: @s.stand_in(), rest: Flat(@rest.map.stand_in()) }
+  }
+
+  fn from_stand_in(take file: PageFile) -> Page? {
+    Page {
+      m: try OrderedMap.from_stand_in(file.m),
+      s: try OrderedSet.from_stand_in(file.s),
+      rest: (try OrderedMap<Text, Int>.from_stand_in(file.rest.value)).with_history(100),
+    }
+  }
+}
+```
+
+`json.decode<Page>` then loads `{"m":null,"z":1,"a":2}`, and `json.encode` saves that as `{"z":1,"a":2}`.
+Saving copies all that such a record holds. So if they nest, a value is copied once for each that it's in.
 
 ### Any JSON document
 
@@ -248,7 +289,7 @@ was replaced or removed. A removal or a move also takes up to about 100 bytes to
 cancel copy no value. A step's memory is freed once it's forgotten, discarded or canceled.
 
 Saving takes time and memory in proportion to the document's size, whatever its depth and its kinds of
-key. It copies each key once, and no value.
+key. It copies each key once, and no value, unless you give a record a stand-in.
 
 [bench/main.stet](bench/main.stet) times them. With a million Int keys, taken in order, a lookup or a
 move took about 20 ns, and an insert, a rename, a removal or a cursor's step took 70 to 100 ns. A step
@@ -314,8 +355,8 @@ The proofs are for maps of any size from Text to Text, and for calls that don't 
   round trip of a million. After random edits, and for nine kinds of key, both are compared with a `Map`'s.
   So are some bad inputs, the deepest nesting, and records' versions.
 - The type for any JSON document, with each kind of value, bad input, the deepest nesting, and the memory
-  that 100,000 numbers take inside 50 objects. [test/readme.sh](test/readme.sh) fails if the tested code
-  isn't the code above.
+  that 100,000 numbers take inside 50 objects. So are the limits on a field, and the way round them.
+  [test/readme.sh](test/readme.sh) fails if the tested code isn't the code above.
 - A repeated key in `of_pairs` or `of`, `==`, printing, how often and in what order your closure is called,
   which failure `rename_keys` gives, and what you're left with when `combine` fails.
 - For a map with a history: that its lookups, edits, refusals and cursors match a plain map's, which edits

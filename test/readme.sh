@@ -1,14 +1,15 @@
 #!/bin/sh
-# Fails if README.md's type for any JSON document isn't the one that's tested.
+# Fails if README.md's code for saving isn't the code that's tested.
 set -eu
 mkdir -p tmp
 
-# Prints a file from the type's first line to the end of its last helper.
-document_type() {
-  sed -n '/^type Value =$/,/^  T.get_from(/p' "$1"
+# The arguments are the test's file, and patterns for the code's first and last lines.
+compare() {
+  sed -n "/$2/,/$3/p" README.md > tmp/documented.txt
+  sed -n "/$2/,/$3/p" "$1" > tmp/tested.txt
+  test -s tmp/documented.txt
+  diff tmp/documented.txt tmp/tested.txt
 }
 
-document_type README.md > tmp/documented.txt
-document_type tests/json_document.tests > tmp/tested.txt
-test -s tmp/documented.txt
-diff tmp/documented.txt tmp/tested.txt
+compare tests/json_document.tests '^type Value =$' '^  T.get_from('
+compare tests/fields.tests '^data Page {' '^}$'

@@ -30,4 +30,7 @@ refused "two different keys" "data Point { x: Int, y: Int = 0 }
 Point is Json { skip y }" "Point, Int"
 refused "is_saved = true" "data Folder { sizes: OrderedMap<Text, Int> }
 Folder is Json { is_saved = true }" "Text, List<Folder>"
+for type in OrderedMap ordered.UndoableMap; do
+  refused "can't be flattened" "data Page is Json { rest: format.Flat<$type<Text, Int>> }" "Text, Page"
+done
 exit $status
