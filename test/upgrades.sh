@@ -6,7 +6,8 @@ set -eu
 mkdir -p tmp
 status=0
 
-# The arguments are the type of the document's field, and its JSON, with NOTE where a note goes.
+# The arguments are the type of the document's field, its JSON with NOTE where a note goes, and any
+# declaration that it needs.
 upgrades() {
   old=$(echo "{\"m\":$2}" | sed 's/NOTE/{"title":"x"}/')
   new=$(echo "{\"m\":$2}" | sed 's/NOTE/{"stet_version":2,"heading":"x"}/')
@@ -17,6 +18,7 @@ import ordered { OrderedMap, OrderedSet, UndoableMap }
 data NoteV1 is Json { title: Text }
 data Note { heading: Text }
 data Document { m: $1 }
+${3:-}
 
 Note is Json {
   version = 2
@@ -35,4 +37,15 @@ END
 }
 
 upgrades 'OrderedMap<Text, Note>' '{"a":NOTE}'
+upgrades 'UndoableMap<Text, Note>' '{"a":NOTE}'
+upgrades 'OrderedMap<Note, Int>' '[[NOTE,1]]'
+upgrades 'OrderedSet<Note>' '[NOTE]'
+upgrades 'OrderedMap<Text, OrderedSet<Note>>' '{"a":[NOTE]}'
+upgrades 'List<OrderedMap<Text, List<Frozen<Note>?>>>' '[{"a":[null,NOTE]}]'
+upgrades 'OrderedMap<Text, UndoableMap<Int, Note>>' '{"a":[[1,NOTE]]}'
+upgrades 'OrderedMap<Text, Section>' '{"a":{"body":NOTE}}' 'data Section is Json { body: Note }'
+upgrades 'Node' '{"table":{"a":{"table":{"b":{"leaf":{"c":NOTE}}}}}}' \
+  'type Node is Json = leaf(OrderedMap<Text, Note>) | table(OrderedMap<Text, Node>)'
+upgrades 'UndoableMap<Text, Node>' '{"a":{"table":{"b":{"leaf":NOTE}}}}' \
+  'type Node is Json = leaf(Note) | table(UndoableMap<Text, Node>)'
 exit $status
