@@ -165,7 +165,10 @@ about these types than about its own, so there are limits, which go for a map wi
   `is_saved = true`. As a record's field, such a map needs nothing.
 - If your program records its types in saved/, `stet check` can't compare a map's old format with its new
   one. It asks you to vouch with `stet accept … :same` when this package's saving code changes, or a type
-  inside your map does, and you have to judge the second yourself.
+  inside your map does, and you have to judge the second yourself. It may also ask about `SavedEntries`, which
+  stands for a map's entries. No file is written as that, so give it up as `:lost` once its map has gone.
+- A record inside a saved document's map can have a `version` and an `upgrade`. But **Stet won't tell you if
+  you forget the document's `is_saved = true`,** as it would with a `Map`, and then nothing is upgraded.
 - A `casing` on your record's line isn't checked against the records inside its maps, so give those
   their own lines.
 
@@ -354,6 +357,7 @@ The proofs are for maps of any size from Text to Text, and for calls that don't 
 - What JSON and bytes write and read, against exact JSON at up to thousands of entries, and by a JSON
   round trip of a million. After random edits, and for nine kinds of key, both are compared with a `Map`'s.
   So are some bad inputs, the deepest nesting, and records' versions.
+  [test/upgrades.sh](test/upgrades.sh) builds programs that upgrade a record at various places in a map.
 - The type for any JSON document, with each kind of value, bad input, the deepest nesting, and the memory
   that 100,000 numbers take inside 50 objects. So are the limits on a field, and the way round them.
   [test/readme.sh](test/readme.sh) fails if the tested code isn't the code above.

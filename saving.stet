@@ -24,6 +24,7 @@ pub OrderedMap<K: Coded<F> + Key + Copy + Owned, V: Coded<F> + Copy + Owned> is 
   }
 
   fn get_from<I: Reader of F.In>(edit input: I, depth: Levels) -> Self? {
+    _ = format.to_keep<SavedEntries<K, V>, F>
     Self.from_stand_in(try read_value<Map<K, V>, F, I>(edit input, depth))
   }
 }
@@ -45,6 +46,16 @@ pub UndoableMap<K: Coded<F> + Key + Copy + Owned, V: Coded<F> + Copy + Owned> is
     (try read_value<OrderedMap<K, V>, F, I>(edit input, depth)).with_history(Size.largest())
   }
 }
+
+// Stet refuses an `upgrade` that no saved type leads to, and can't see through a format that's
+// written by hand. This shows it what a map holds. Nothing is read or written as one, so it has no
+// say in whether a file has versions. Users' saved/ folders record its name.
+type SavedEntries<K: Key, V> = distinct Map<K, V>
+
+SavedEntries<K: Coded<F> + Key, V: Coded<F>> is Coded { is_saved = has_upgrades<Map<K, V>, F> }
+
+const has_upgrades<T: Coded<F>, F: Format>: Bool =
+  format.layout<T, F>.types.any(inner => inner.laid is :record(record) and record.version > 1)
 
 // A borrowed value, which is written as that value is.
 type Lent<V> { value: read V }

@@ -176,6 +176,31 @@ test "a map of saved records is written with their versions" {
   expect json.encode_deep(folders) == `{"f":{"notes":` + json.encode(notes) + `,"folders":{}}}`
 }
 
+data MemoV1 is Json, Bytes { text: Text }
+data Memo { title: Text }
+data BoardV1 is Bytes { memos: Map<Text, MemoV1> }
+data Board { memos: OrderedMap<Text, Memo> }
+data Message is Json { memos: OrderedMap<Text, Memo> }
+
+Memo is Json, Bytes {
+  version = 2
+  fn upgrade(take old: MemoV1) -> Memo { Memo { title: old.text } }
+}
+
+Board is Json, Bytes { is_saved = true }
+
+test "a record that isn't itself saved has its version only inside a document that is" {
+  memos = OrderedMap<Text, Memo>.of_pairs([("m", Memo { title: "a" })])
+  old_board = BoardV1 { memos: Map.of_pairs([("m", MemoV1 { text: "a" })]) }
+  expect bytes.try_decode<Board>(bytes.encode(old_board)) == Board { memos }
+  expect bytes.try_decode<Board>(bytes.encode(Board { memos })) == Board { memos }
+  expect json.encode(Board { memos }) == `{"memos":{"m":{"stet_version":2,"title":"a"}}}`
+
+  sent = `{"memos":{"m":{"title":"a"}}}`
+  expect json.encode(Message { memos }) == sent and json.decode<Message>(sent).memos == memos
+  expect_saved_as_a_map(memos)
+}
+
 data Project is Json { name: Text, notes: UndoableMap<Text, Int> }
 type Tree is Json = leaf | table(UndoableMap<Text, Tree>)
 
