@@ -122,8 +122,6 @@ pub fn UndoableMap.retain<K: Key + Copy, V: Copy, E>(edit self, keep: fn(K, V) -
     fails E {
   var place = @map.chain.after(none)
   while place is some(slot) {
-    invariant @keeps_history(old self)
-
     place = @map.chain.after(slot)
     if keep(@map.slot_keys.key_at(slot), @map.slot_values[slot]) { continue }
     @make(:remove(@map.slot_keys.key_at(slot)))

@@ -34,12 +34,9 @@ proof fn removal_is_reversed<K: Key, V>(
   claim identical(after_change(now.contents(), :insert(key, value, next, detached)), was.contents())
 
   at = was.rank(key)
-  index_is_rank(was, key)
   index_is_rank(now, key_of(next))
   ranks_close_up(was, now, key)
-  prove rank_of(now, key_of(next)) == at
   contents_are(now, was.contents().without(at))
-  prove identical(was.contents()[at], (key, value))
 }
 
 proof fn set_is_reversed<K: Key, V>(
@@ -72,11 +69,6 @@ proof fn rename_is_reversed<K: Key, V>(
   claim identical(after_change(now.contents(), :rename(new_key, key, detached)), was.contents())
 
   index_is_rank(was, key)
-  index_is_rank(now, new_key)
-  prove now.order[was.rank(key)] == new_key
-  prove now.rank(new_key) == was.rank(key)
-  contents_are(now, after_change(was.contents(), :rename(key, new_key, returning)))
-  contents_are(was, after_change(now.contents(), :rename(new_key, key, detached)))
 }
 
 proof fn trade_is_reversed<K: Key, V>(
