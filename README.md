@@ -296,7 +296,7 @@ key. It copies each key once, and no value, unless you give a record a stand-in.
 
 [bench/main.stet](bench/main.stet) times them. With a million Int keys, taken in order, a lookup or a
 move took about 20 ns, and an insert, a rename, a removal or a cursor's step took 70 to 100 ns. A step
-of one `put`, with its undo and its redo, took about 150 ns. `rename_keys` took 150 to 200 ns an entry.
+of one `put`, with its undo and its redo, took about 200 ns. `rename_keys` took about 50 ns an entry.
 
 ## What's proved, and what's tested
 
@@ -370,13 +370,15 @@ The proofs are for maps of any size from Text to Text, and for calls that don't 
   and the time of 100,000 steps in a map of a million keys.
   [test/no_hidden_edits.sh](test/no_hidden_edits.sh) checks that the ways to change a value behind its back
   don't build.
+- What long keys cost: 100,000 edits beside one, under limits on time and memory, and random sessions and
+  rules, which are timed with huge keys and with short ones.
 - The other costs, by running a million entries and cursors through a built program under a time limit,
   and the memory of a map and of its snapshots, after random growing and shrinking. The memory that
   saving and loading take is tested for maps that are nested in random ways.
 
 Tests also run random edits, combinations and cursors on the map and the set, and compare every answer
 and refusal with a plain list's. Another restores random snapshots. For a map with a history, random edits,
-steps, marks and cursors are compared with a model that keeps whole copies of a list.
+steps, marks, limits and cursors are compared with a model that keeps whole copies of a list.
 
 **Checked at run time,** with a panic if it's false: that a cursor is open when you read, step or edit
 with it, and that undo, redo and cancel find the keys that their step names.
