@@ -287,7 +287,8 @@ snapshots take memory in proportion to what it holds now, however large it has b
 
 A step takes memory and time by the entries that it changed, on average, and not by the map's size or the
 length of any other key. Each change keeps its entry's key, or both for a rename, and a value only if one
-was replaced or removed. A removal or a move also takes up to about 100 bytes to remember the next entry.
+was replaced or removed. A removal, a move or an undone insert also takes up to about 200 bytes to remember
+the next entry, and so does each key that `rename_keys` passes from one entry to another.
 `put` and the removals copy the value that they return, and `update` the one that it changes. Undo, redo and
 cancel copy no value. A step's memory is freed once it's forgotten, discarded or canceled.
 
@@ -366,8 +367,8 @@ The proofs are for maps of any size from Text to Text, and for calls that don't 
 - For a map with a history: that its lookups, edits, refusals and cursors match a plain map's, which edits
   it leaves unrecorded, where undo, redo and cancel leave its cursors, and exactly when it counts as
   modified. So are saving, printing, comparing and copying it.
-- A history's costs: the memory of 500 steps, of those that are gone and of a rule that renames few keys,
-  and the time of 100,000 steps in a map of a million keys.
+- A history's costs: the memory of 500 steps, of those that are gone, of remembering another entry and of
+  a rule that renames few keys, and the time of 100,000 steps in a map of a million keys.
   [test/no_hidden_edits.sh](test/no_hidden_edits.sh) checks that the ways to change a value behind its back
   don't build.
 - What long keys cost: 100,000 edits beside one, under limits on time and memory, and random sessions and

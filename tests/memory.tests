@@ -244,6 +244,35 @@ test "steps that have gone leave nothing behind for the entries that they were b
   })
 }
 
+// How many bytes a history holds for a step of `count` changes, each beside a different entry.
+fn kept_bytes(count: Size, change: Shuffle, is_undone: Bool) -> Int {
+  var draft = numbers(2 * count).with_history(1)
+  if change is :rename_keys { draft.rename_keys(key => key ^ 1) }
+  for key in 0..2 * count by 2 {
+    match change {
+      :remove => draft.remove(key)
+      :insert => draft.insert_before(key, -1 - key, 0)
+      :move => draft.move_to_back(key)
+      :rename => draft.rename(key, -1 - key)
+      else => {}
+    }
+  }
+
+  draft.end_step()
+  if is_undone { draft.undo() }
+  history_bytes(take draft)
+}
+
+// A rename names no other entry. Tables have the most spare room just past a power of two.
+test "a change takes at most 200 bytes to remember another entry" {
+  count = each(1024, 1025, 1500)
+  change = each(Shuffle.remove, Shuffle.insert, Shuffle.move, Shuffle.rename_keys)
+  is_undone = each(false, true)
+  with_memory_counted(() => {
+    expect kept_bytes(count, change, is_undone) <= kept_bytes(count, :rename, false) + 200 * count
+  })
+}
+
 // How many bytes it takes to make a step with each kind of change, and to undo and redo it. Only
 // the first three entries have large values, and none of those is written or removed.
 fn step_bytes(size: Size, large_value: Size) -> Int {
