@@ -1,7 +1,12 @@
 # Notes
 
 ## Open questions about the spec
-None.
+- Is a history with short keys still near enough to "about its speed and memory"? So that it never pays for
+  a long neighbor (rule 13), it tracks each one in a table, and a package can't tell which keys are short.
+  Against copying the neighbor's key, a step of a million scattered moves or removals, with its undo and redo,
+  takes up to 1.6 times as long with Text keys, and 2.8 times with Int keys. With inserts too, the program's
+  peak is up to 1.25 and 1.75 times as high, and was twice as high for 100,000 undone inserts of Ints. I took
+  rule 13 to come first. A plain map pays nothing.
 
 ## Rules that must always hold
 1. My entries stay in the order I put them in. An insert, a move or a removal affects only the entry
