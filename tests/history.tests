@@ -1,21 +1,9 @@
 import json
-import ordered { OrderedMap, UndoableMap }
-
-type Draft = UndoableMap<Text, Int>
-
-// Makes a map with a key for each letter, whose values count from 1.
-fn counted(keys: Str, limit: Size = 100) -> Draft {
-  var map = OrderedMap<Text, Int>.new()
-  for index, letter in keys.char_list() { map.put("{letter}", index + 1) }
-  map.with_history(limit)
-}
-
-fn listed(draft: Draft) -> Text {
-  draft.iter().map(entry => "{entry.key} {entry.value}").join(", ")
-}
+import ordered { OrderedMap }
+import ./helpers { Draft, Stop, draft_of, listed }
 
 test "cancel takes back every edit of the open step" {
-  var draft = counted("abc")
+  var draft = draft_of("abc")
   expect draft.put("a", 9) == 1 and draft.put("d", 4) is none and draft.remove("b") == 2
   draft.rename("c", "b")
   draft.insert_before("a", "e", 5)
@@ -50,7 +38,7 @@ test "keys and values may be borrowed" {
 }
 
 test "cancel takes back edits to many entries, and those that are made through a cursor" {
-  var draft = counted("abcde")
+  var draft = draft_of("abcde")
   cursor = try draft.cursor_at("b")
   expect draft.update("a", value => { value += 10 }) and not draft.update("q", _ => {})
   expect draft.update_at(cursor, value => { value *= 7 }) and draft.value_at(cursor) == 14
@@ -67,15 +55,13 @@ test "cancel takes back edits to many entries, and those that are made through a
   expect listed(draft) == "a 1, b 2, c 3, d 4, e 5" and draft.is_open(cursor)
 }
 
-data Stop {}
-
 fn spoil(edit value: Int) {
   value = 9
   fail Stop {}
 }
 
 test "an update that fails changes nothing" {
-  var draft = counted("a")
+  var draft = draft_of("a")
   expect draft.update("a", spoil) fails Stop {}
   expect draft.update_at(draft.cursor_at_start(), spoil) fails Stop {}
   expect draft.update_or_insert(each("a", "b"), 0, spoil) fails Stop {}
@@ -83,7 +69,7 @@ test "an update that fails changes nothing" {
 }
 
 test "what a retain removed before it failed can be taken back" {
-  var draft = counted("abc")
+  var draft = draft_of("abc")
   expect draft.retain((key, _) => if key == "c" { fail Stop {} } else { false }) fails Stop {}
   expect listed(draft) == "c 3"
   draft.cancel_step()
@@ -91,7 +77,7 @@ test "what a retain removed before it failed can be taken back" {
 }
 
 test "undo ends the open step and takes steps back, and redo makes them again" {
-  var draft = counted("abc")
+  var draft = draft_of("abc")
   draft.rename("b", "x")
   draft.update("x", value => { value += 18 })
   draft.move_to_front("c")
@@ -106,7 +92,7 @@ test "undo ends the open step and takes steps back, and redo makes them again" {
 }
 
 test "edits to many entries are undone, and are redone without calling the closure" {
-  var draft = counted("abcd"), calls = 0
+  var draft = draft_of("abcd"), calls = 0
   draft.retain((_, value) => {
     calls += 1
     value % 2 == 0
@@ -125,7 +111,7 @@ test "edits to many entries are undone, and are redone without calling the closu
 }
 
 test "cursors move as if the edits were reversed one at a time, and then made again" {
-  var draft = counted("abc")
+  var draft = draft_of("abc")
   p = try draft.cursor_at("b")
   draft.remove("b")
   draft.insert_before("c", "n", 9)
@@ -139,7 +125,7 @@ test "cursors move as if the edits were reversed one at a time, and then made ag
 }
 
 test "with a limit of 0, the open step can be canceled, and nothing can be undone" {
-  var draft = counted("a", 0)
+  var draft = draft_of("a", 0)
   draft.put("b", 2)
   draft.cancel_step()
   draft.put("c", 3)
@@ -149,7 +135,7 @@ test "with a limit of 0, the open step can be canceled, and nothing can be undon
 }
 
 test "a copy has its own, equal history" {
-  var draft = counted("a")
+  var draft = draft_of("a")
   draft.put("b", 2)
   draft.end_step()
   draft.put("c", 3)
@@ -165,7 +151,7 @@ test "a copy has its own, equal history" {
 }
 
 test "cancel leaves undo, redo and the mark as they were" {
-  var draft = counted("ab")
+  var draft = draft_of("ab")
   draft.put("c", 3)
   draft.undo()
   draft.put("a", 10)
@@ -178,7 +164,7 @@ test "cancel leaves undo, redo and the mark as they were" {
 }
 
 test "an edit that changes nothing isn't recorded, unless it writes a value" {
-  var draft = counted("ab")
+  var draft = draft_of("ab")
   draft.put("c", 3)
   draft.undo()
   expect draft.insert_after("a", "b", 7) fails :duplicate_key
@@ -195,7 +181,7 @@ test "an edit that changes nothing isn't recorded, unless it writes a value" {
 }
 
 test "being modified goes by the history, and not by the entries" {
-  var draft = counted("a", 2)
+  var draft = draft_of("a", 2)
   draft.put("b", 2)
   draft.mark_saved()
   expect draft.undo() and draft.is_modified()
@@ -216,7 +202,7 @@ test "being modified goes by the history, and not by the entries" {
 }
 
 test "a mark can be reached until the step after it is forgotten" {
-  var draft = counted("a", 2)
+  var draft = draft_of("a", 2)
   steps = each(2, 3)
   draft.put("a", 7)
   draft.mark_saved()
@@ -229,7 +215,7 @@ test "a mark can be reached until the step after it is forgotten" {
 }
 
 test "renaming by a rule joins the open step, and is redone without calling the rule" {
-  var draft = counted("ab"), calls = 0
+  var draft = draft_of("ab"), calls = 0
   draft.rename_keys(key => {
     calls += 1
     key.upper_ascii()
@@ -242,7 +228,7 @@ test "renaming by a rule joins the open step, and is redone without calling the 
 }
 
 test "renaming by a rule isn't recorded if no key changed" {
-  var draft = counted("ab")
+  var draft = draft_of("ab")
   draft.put("c", 3)
   draft.undo()
   expect draft.rename_keys(key => key) == 0
@@ -253,7 +239,7 @@ test "renaming by a rule isn't recorded if no key changed" {
 }
 
 test "keys that were swapped or passed along are put back, and cursors stay with their entries" {
-  var draft = counted("abc")
+  var draft = draft_of("abc")
   cursor = try draft.cursor_at("a")
   wanted = each("bac", "cba", "bca", "bcd", "zab")
   draft.rename_keys(key => "{wanted.char_list()[key[0] - 'a']}")
@@ -263,11 +249,11 @@ test "keys that were swapped or passed along are put back, and cursors stay with
 }
 
 test "the history is never printed or compared" {
-  var draft = counted("ac", 1)
+  var draft = draft_of("ac", 1)
   draft.rename("c", "b")
-  expect "{draft}" == `{"a": 1, "b": 2}` and draft == counted("ab")
+  expect "{draft}" == `{"a": 1, "b": 2}` and draft == draft_of("ab")
   draft.move_to_front("b")
-  expect draft != counted("ab") and draft != counted("ba")
+  expect draft != draft_of("ab") and draft != draft_of("ba")
 }
 
 test "a map that's loaded with a history starts as saved, and keeps every step" {
@@ -283,7 +269,7 @@ test "a map that's loaded with a history starts as saved, and keeps every step" 
 }
 
 test "setting a limit forgets the steps, and leaves unsaved edits unsaved" {
-  var draft = counted("a")
+  var draft = draft_of("a")
   draft.put("b", 2)
   cursor = try draft.cursor_at("b")
   draft.set_limit(1)

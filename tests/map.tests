@@ -1,5 +1,5 @@
 import ordered { OrderedMap }
-import ./helpers { letters, spelled }
+import ./helpers { Stop, letters, spelled }
 
 test "entries come back in the order they arrived" {
   map = letters("cab")
@@ -71,8 +71,6 @@ test "retain visits each entry once, in order" {
 
   expect visited == "abcde" and spelled(map) == "bd"
 }
-
-data Stop {}
 
 test "retain stops at its closure's first failure" {
   var map = letters("abc")

@@ -1,8 +1,6 @@
 import json
 import ordered { OrderedMap, OrderedSet, Refusal }
-import ./helpers { letters, spelled }
-
-data Stop {}
+import ./helpers { Stop, letters, spelled }
 
 fn menu_to_nav(key: Str) -> Text {
   if key.strip_prefix("menu.") is some(rest) { "nav.{rest}" } else { key }
