@@ -59,6 +59,13 @@ test "union_with asks about each shared key once, in the right map's order" {
   expect asked == "dba"
 }
 
+test "an intersection or a difference takes a map with another type of value" {
+  left = letters("abcd", 1)
+  right = OrderedMap<Text, Text>.of_pairs([("d", "x"), ("q", "y"), ("b", "z")])
+  expect left.intersection(right).pairs() == [("b", 2), ("d", 4)]
+  expect left.difference(right).pairs() == [("a", 1), ("c", 3)]
+}
+
 test "the left map's cursors work in the result" {
   var map = letters("abc")
   cursor = try map.cursor_at("b")

@@ -1,4 +1,7 @@
-import ./helpers { letters, spelled }
+import ordered { OrderedSet }
+import sim
+import tasks
+import ./helpers { draft_of, letters, spelled }
 
 test "a cursor steps both ways, and stops at each end" {
   var map = letters("ab")
@@ -70,6 +73,36 @@ test "a closed cursor isn't mistaken for a later one" {
   later = map.cursor_at_start()
   map.close(closed)
   expect not map.is_open(closed) and map.key_at(later) == "a"
+}
+
+fn panics(work: concurrent fn()) -> Bool {
+  sim.allow_panics(1)
+  tasks.isolated(work) catch stop { return stop.reason is :panic }
+  false
+}
+
+test "reading, stepping or editing with a cursor panics once it's closed" {
+  is_closed = each(false, true)
+  expect is_closed == panics(() => {
+    var map = letters("ab")
+    cursor = map.cursor_at_start()
+    if is_closed { map.close(cursor) }
+    _ = map.key_at(cursor)
+  })
+
+  expect is_closed == panics(() => {
+    var draft = draft_of("ab")
+    cursor = draft.cursor_at_start()
+    if is_closed { draft.close(cursor) }
+    draft.advance(cursor)
+  })
+
+  expect is_closed == panics(() => {
+    var set = OrderedSet.of([1, 2])
+    cursor = set.cursor_at_start()
+    if is_closed { set.close(cursor) }
+    set.remove_at(cursor)
+  })
 }
 
 test "a walk can edit and remove entries as it goes" {

@@ -1,6 +1,6 @@
 import json
-import ordered { OrderedMap }
-import ./helpers { Draft, Stop, draft_of, listed }
+import ordered { Cursor, OrderedMap }
+import ./helpers { Draft, Stop, draft_of, letters, listed }
 
 test "cancel takes back every edit of the open step" {
   var draft = draft_of("abc")
@@ -248,6 +248,46 @@ test "keys that were swapped or passed along are put back, and cursors stay with
   expect draft.key_at(cursor) == wanted[..1]
 }
 
+test "a cursor stays with its entry as a removal, a swap and a rename are undone and redone" {
+  var draft = draft_of("abcd")
+  cursor = try draft.cursor_at("c")
+  draft.remove("b")
+  draft.end_step()
+  draft.rename_keys(key => if key == "c" { "d" } else if key == "d" { "c" } else { key })
+  draft.end_step()
+  draft.rename("c", "b")
+  draft.remove("d")
+  draft.end_step()
+  expect listed(draft) == "a 1, b 4" and draft.key_at(cursor) == "b"
+  expect draft.undo() and listed(draft) == "a 1, d 3, c 4" and draft.key_at(cursor) == "c"
+  expect draft.undo() and listed(draft) == "a 1, c 3, d 4" and draft.key_at(cursor) == "d"
+  expect draft.undo() and listed(draft) == "a 1, b 2, c 3, d 4" and draft.key_at(cursor) == "d"
+  expect not draft.is_modified()
+  expect draft.redo() and draft.redo() and draft.redo()
+  expect listed(draft) == "a 1, b 4" and draft.key_at(cursor) == "b"
+}
+
+test "opening a cursor in an inner map is an edit, which is undone and redone" {
+  var draft =
+    OrderedMap<Text, OrderedMap<Text, Int>>.of_pairs([("en", letters("abcd", 1))]).with_history(100)
+  var opened: Cursor? = none
+  draft.update("en", inner => { opened = inner.cursor_at_start() })
+  cursor = try opened
+  expect draft.is_modified()
+  expect draft.undo() and not draft.is_modified() and not (try draft.get("en")).is_open(cursor)
+  expect draft.redo() and draft.is_modified() and (try draft.get("en")).key_at(cursor) == "a"
+}
+
+test "combining its plain map leaves a map and its history alone" {
+  var draft = draft_of("ab")
+  draft.move_to_front("b")
+  draft.mark_saved()
+  union = draft.map.union(OrderedMap.of_pairs([("z", 9), ("a", 7)]))
+  expect union.pairs() == [("b", 2), ("a", 7), ("z", 9)]
+  expect listed(draft) == "b 2, a 1" and not draft.is_modified()
+  expect draft.undo() and listed(draft) == "a 1, b 2"
+}
+
 test "the history is never printed or compared" {
   var draft = draft_of("ac", 1)
   draft.rename("c", "b")
@@ -298,6 +338,20 @@ test "after setting a limit, undo gets back to saved only if the map was saved t
   draft.set_limit(5)
   draft.put("d", 4)
   expect draft.undo() and listed(draft) == "a 1, c 3" and draft.is_modified()
+}
+
+test "setting a limit leaves nothing to redo or cancel, and no way back to the mark" {
+  var draft = draft_of("a")
+  draft.put("b", 2)
+  draft.mark_saved()
+  draft.undo()
+  draft.set_limit(5)
+  expect not draft.redo() and listed(draft) == "a 1" and draft.is_modified()
+
+  draft.put("b", 2)
+  draft.set_limit(5)
+  draft.cancel_step()
+  expect listed(draft) == "a 1, b 2" and not draft.can_undo() and draft.is_modified()
 }
 
 test "README.md's example" {

@@ -43,3 +43,12 @@ test "a refusal says why, and changes nothing" {
   expect map.move_to_back("x") fails :missing_key
   expect map.pairs() == [("a", 0), ("b", 1)]
 }
+
+test "a refusal prints in plain words" {
+  var map = letters("abcd", 1), reasons = List<Text>()
+  map.move_to_front("x") catch why { reasons.push("{why}") }
+  map.insert_after("x", "a", 0) catch why { reasons.push("{why}") }
+  map.rename("a", "b") catch why { reasons.push("{why}") }
+  expect reasons
+    == ["there's no such key", "there's no such key to go beside", "the key is already in use"]
+}
