@@ -21,14 +21,15 @@ pub spec fn Pin.key(self) -> K { @pinned.key }
 // The id of a pinned key that has left the map. Its holder has to attach or discard it, once.
 pub type Detached { pub readonly id: PinId }
 
-// An id has a row unless `pins` would be 0. While its key is out of the map, `slot` is none and
-// `pins` is one too few. Most keys have just one pin, so a run of removals leaves no rows behind.
-type Row { slot: Slot? = none, pins: Int = 0 }
+// Where a pinned key is, and how many pins it has, which is at least one.
+type Row { slot: Slot, pins: Int }
 
 // All the pins on one slot share an id, so they move together, however many there are.
 pub type PinTable<K: Key> {
+  // Only the pinned keys that are in the map have rows.
   rows: Map<PinId, Row> = Map(),
   id_at: Map<Slot, PinId> = Map(),
+  absent: AbsentIds = AbsentIds {},
   next_id: PinId = 0,
   // Every id in `id_at` has a row, so the peak of `rows` does for both.
   peak: Peak = Peak.new(),
@@ -71,14 +72,20 @@ pub fn PinTable.pin(edit self, slot: Slot, key: K) -> Pin<K> {
     @keys = proof_only(@keys + [Pinned { key }])
   }
 
-  @rows.get_or_insert(id, Row { slot }).pins += 1
+  @rows.get_or_insert(id, Row { slot, pins: 0 }).pins += 1
   Pin { id, pinned: proof_only(Pinned { key }) }
 }
 
 pub fn PinTable.release(edit self, pin: Pin<K>?) {
   claim @is_within(old self)
 
-  if pin is some(held) { @add_pins(held.id, -1) }
+  id = pin?.id else return
+  edit row = @rows.get(id) else return @absent.drop_holder(id)
+  row.pins -= 1
+  if row.pins > 0 { return }
+  @id_at.swap_remove(row.slot)
+  @rows.swap_remove(id)
+  @shrink_if_sparse()
 }
 
 // Call this when a key leaves its slot. It returns none if the key isn't pinned.
@@ -90,14 +97,16 @@ pub fn PinTable.detach(edit self, slot: Slot) -> Detached? {
   }
 
   id = try @id_at.swap_remove(slot)
-  @rows[id].slot = none
-  @add_pins(id, -1)
+  row = @rows.swap_remove(id) else panic("a slot's id has a row")
+  @shrink_if_sparse()
+  @absent.add(id, row.pins)
   Detached { id }
 }
 
 // Call this when a key has a slot again. Its pins may all have been released in the meantime.
 pub fn PinTable.attach(edit self, detached: Detached?, slot: Slot) {
   proved require every id: PinId { @slot(id) != slot }
+  proved require if detached is some(returning) { returning.id < @keys.size }
   spec was = old self
   claim identical(@keys, was.keys)
   claim every id: PinId {
@@ -105,10 +114,9 @@ pub fn PinTable.attach(edit self, detached: Detached?, slot: Slot) {
   }
 
   id = detached?.id else return
-  @add_pins(id, 1)
-  edit row = @rows.get(id) else return
-  if row.slot is not none { panic("a key has one slot") }
-  row.slot = slot
+  pins = @absent.remove(id)
+  if pins == 0 { return }
+  if @rows.put(id, Row { slot, pins }) is not none { panic("a key has one slot") }
   @id_at[slot] = id
 }
 
@@ -116,7 +124,7 @@ pub fn PinTable.attach(edit self, detached: Detached?, slot: Slot) {
 pub fn PinTable.discard(edit self, detached: Detached?) {
   claim @is_within(old self)
 
-  if detached is some(gone) { @add_pins(gone.id, 1) }
+  if detached is some(gone) { @absent.drop_holder(gone.id) }
 }
 
 // For claims: whether this table is `was`, less any number of ids.
@@ -134,17 +142,40 @@ pub spec fn PinTable.keeps_ids(self, was: PinTable<K>) -> Bool {
   was.keys.size <= @keys.size and every id, key in was.keys { @keys[id] == key }
 }
 
-fn PinTable.add_pins(edit self, id: PinId, count: Int) {
-  require id < @next_id
-  claim @is_within(old self)
+fn PinTable.shrink_if_sparse(edit self) {
+  if not @peak.should_shrink(@rows.size) { return }
+  @rows.shrink_to_fit()
+  @id_at.shrink_to_fit()
+}
 
-  edit row = @rows.get_or_insert(id, Row {})
-  row.pins += count
-  if row.pins != 0 { return }
-  if row.slot is some(slot) { @id_at.swap_remove(slot) }
-  @rows.swap_remove(id)
-  if @peak.should_shrink(@rows.size) {
-    @rows.shrink_to_fit()
-    @id_at.shrink_to_fit()
-  }
+// Counts what still holds the id of each key that's out of the map: its pins, and its Detached.
+// Those may go in any order. The usual count isn't stored, so a run of removals takes no room here.
+type AbsentIds { holders: Map<PinId, Int> = Map(), peak: Peak = Peak.new() }
+
+// One pin, and the Detached.
+const usual_holders = 2
+
+// Starts to count for a key that leaves with that many pins.
+fn AbsentIds.add(edit self, id: PinId, pins: Int) {
+  holders = pins + 1
+  if holders != usual_holders { @holders[id] = holders }
+}
+
+// Stops counting for a key whose Detached has brought it back, and returns how many pins it has.
+fn AbsentIds.remove(edit self, id: PinId) -> Int {
+  holders = @holders.get(id) else return usual_holders - 1
+  pins = holders - 1
+  @erase(id)
+  pins
+}
+
+fn AbsentIds.drop_holder(edit self, id: PinId) {
+  edit holders = @holders.get_or_insert(id, usual_holders)
+  holders -= 1
+  if holders == 0 or holders == usual_holders { @erase(id) }
+}
+
+fn AbsentIds.erase(edit self, id: PinId) {
+  @holders.swap_remove(id)
+  if @peak.should_shrink(@holders.size) { @holders.shrink_to_fit() }
 }
