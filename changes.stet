@@ -57,7 +57,7 @@ fn OrderedMap.apply<K: Key + Copy, V>(
       slot = @known_slot(key)
       next = @pin(@chain.after(slot), edit pins)
       detached = pins.detach(slot)
-      pins.attach(pins.detach(@size() - 1), slot)  // The key in the highest slot fills the gap.
+      pins.renumber(@chain.renumbering(slot))
       value = @remove_entry(key, slot)
       proof removal_is_reversed(was, self, key, value, next, detached)
       :insert(key, value, next, detached)

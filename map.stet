@@ -324,8 +324,9 @@ fn OrderedMap.remove_entry(edit self, key: K, slot: Slot) -> V {
   @order = proof_only(@order.without(@rank(key)))
   @cursors.move_all(slot, @chain.after(slot))
 
-  // The entry in the highest slot fills the gap, and its cursors come with it.
-  @cursors.move_all(@slot_keys.size - 1, slot)
+  // The entry that fills the gap brings its cursors with it.
+  renumbering = @chain.renumbering(slot)
+  @cursors.move_all(renumbering.source, renumbering.target)
   @slot_keys.swap_remove(key)
   @chain.swap_remove(slot)
   value = @slot_values.swap_remove(slot)

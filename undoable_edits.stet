@@ -124,8 +124,8 @@ pub fn UndoableMap.retain<K: Key + Copy, V: Copy, E>(edit self, keep: fn(K, V) -
   while place is some(slot) {
     place = @map.chain.after(slot)
     if keep(@map.slot_keys.key_at(slot), @map.slot_values[slot]) { continue }
+    place = @map.chain.renumbering(slot).follow(place)
     @make(:remove(@map.slot_keys.key_at(slot)))
-    if place == @size() { place = slot }  // The entry in the highest slot has filled the gap.
   }
 }
 

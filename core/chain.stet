@@ -176,8 +176,23 @@ spec fn rank_after_move(rank: Int, source: Int, target: Int) -> Int {
   rank
 }
 
-// Takes a slot out of the order. The highest slot then takes its number, as in a List's
-// `swap_remove`, but keeps its own place in the order.
+// How a removal keeps the slots free of gaps: the entry in `source` gets the slot `target`, which
+// was the removed entry's. They're the same slot if no other entry has to move.
+pub data Renumbering { source: Slot, target: Slot }
+
+// What removing a slot would do. The highest slot takes its number, as in a List's `swap_remove`.
+pub fn Chain.renumbering(self, removed: Slot) -> Renumbering {
+  require @has(removed)
+
+  Renumbering { source: @ring.links.size - 1, target: removed }
+}
+
+// Where an entry that survives the removal is afterwards.
+pub fn Renumbering.follow(self, place: Place) -> Place {
+  if place == @source { @target } else { place }
+}
+
+// Takes a slot out of the order. The slot that's renumbered keeps its own place in the order.
 pub fn Chain.swap_remove(edit self, slot: Slot) {
   require @has(slot)
   spec at = (old self).rank(slot)

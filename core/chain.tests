@@ -23,6 +23,15 @@ test "the highest slot takes a removed one's number, and not its place" {
   expect chain.slots().is_empty()
 }
 
+test "a renumbering says where each survivor of a removal will be" {
+  var chain = chain_of(4)
+  removed: Slot = each(0..4)
+  renumbering = chain.renumbering(removed)
+  survivors = chain.slots().filter(slot => slot != removed)
+  chain.swap_remove(removed)
+  expect chain.slots() == survivors.filter_map(slot => renumbering.follow(slot))
+}
+
 test "two slots swap places, even if they're neighbors or the same" {
   var chain = chain_of(4), expected = chain.slots()
   (a, b) = (each(0..4), each(0..4))

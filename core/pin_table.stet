@@ -3,7 +3,7 @@
 // A slot alone won't do, since a removal renumbers slots. So the table's owner tells it when a key
 // changes slots, leaves the map or comes back.
 
-import ./chain { Slot }
+import ./chain { Renumbering, Slot }
 import ./peak { Peak }
 
 // Ids are never used twice, so an id always stands for the same key.
@@ -101,6 +101,18 @@ pub fn PinTable.detach(edit self, slot: Slot) -> Detached? {
   @shrink_if_sparse()
   @absent.add(id, row.pins)
   Detached { id }
+}
+
+// Call this when a removal gives another key the slot of the one that was just detached.
+pub fn PinTable.renumber(edit self, renumbering: Renumbering) {
+  proved require every id: PinId { @slot(id) != renumbering.target }
+  spec was = old self
+  claim identical(@keys, was.keys)
+  claim every id: PinId { @slot(id) == renumbering.follow(was.slot(id)) }
+
+  id = @id_at.swap_remove(renumbering.source) else return
+  @rows[id].slot = renumbering.target
+  @id_at[renumbering.target] = id
 }
 
 // Call this when a key has a slot again. Its pins may all have been released in the meantime.

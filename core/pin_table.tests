@@ -24,6 +24,14 @@ test "a pin can be released while its key is out of the map" {
   expect table.pin(5, 0).id != pin.id
 }
 
+test "a pin follows a key that's renumbered" {
+  var table = PinTable<Int>.new()
+  (moved, bystander) = (table.pin(5, 0), table.pin(4, 1))
+  table.renumber(Renumbering { source: 5, target: 2 })
+  expect table.slot(moved.id) == 2 and table.slot(bystander.id) == 4
+  expect table.detach(5) is none and table.detach(2)?.id == moved.id
+}
+
 test "a key that leaves with one pin takes no room" {
   var table = PinTable<Int>.new()
   pin = table.pin(5, 0)
