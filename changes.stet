@@ -132,58 +132,6 @@ fn forget<K: Key, V>(take step: Step<K, V>, edit pins: PinTable<K>) {
 
 fn OrderedMap.known_slot(self, key: K) -> Slot { @slot_of(key) else panic("a change fits its map") }
 
-fn OrderedMap.pin(self, place: Place, edit pins: PinTable<K>) -> Pin<K>? {
-  proved require @has_pins(pins) and @chain.has(place)
-  claim @has_pins(pins) and pins.keeps_ids(old pins) and @is_place_of(result, place)
-  claim if result is some(pin) { pins.names(pin.id, pin.key()) }
-
-  slot = try place
-  pins.pin(slot, @slot_keys.key_at(slot))
-}
-
-fn pinned_slot<K: Key>(pins: PinTable<K>, pin: Pin<K>) -> Slot {
-  pins.slot(pin.id) else panic("a change fits its map")
-}
-
-// Releases a pin, and returns its key's place.
-fn OrderedMap.unpin(self, pin: Pin<K>?, edit pins: PinTable<K>) -> Place {
-  proved require @has_pins(pins) and if pin is some(held) { pins.names(held.id, held.key()) }
-  claim @has_pins(pins) and pins.keeps_ids(old pins) and @is_place_of(pin, result)
-
-  slot = pinned_slot(pins, try pin)
-  pins.release(pin)
-  slot
-}
-
-spec fn key_of<K>(pin: Pin<K>?) -> K? { (try pin).key() }
-
-spec fn OrderedMap.is_place_of(self, pin: Pin<K>?, place: Place) -> Bool {
-  if place is some(slot) {
-    slot < @size() and pin is some(held) and held.key() == @slot_keys.key_at(slot)
-  } else {
-    pin is none
-  }
-}
-
-// Whether every id's slot has the key that the id stands for.
-spec fn OrderedMap.has_pins(self, pins: PinTable<K>) -> Bool {
-  every id: PinId {
-    if pins.slot(id) is some(slot) { slot < @size() and pins.names(id, @slot_keys.key_at(slot)) }
-  }
-}
-
-// Whether a change's ids stand for the keys that it means.
-spec fn Change.is_known_to<K: Key, V>(self, pins: PinTable<K>) -> Bool {
-  (if @pin() is some(pin) { pins.names(pin.id, pin.key()) })
-    and if self is :insert(key, _, _, some(detached)) | :rename(_, key, some(detached)) {
-      pins.names(detached.id, key)
-    }
-}
-
-spec fn knows<K: Key, V>(pins: PinTable<K>, step: [Change<K, V>]) -> Bool {
-  every change in step { change.is_known_to(pins) }
-}
-
 // What `rename_keys` needs to know of the slots after a rename or a trade.
 spec fn OrderedMap.has_rekeyed(
   self,
@@ -197,87 +145,4 @@ spec fn OrderedMap.has_rekeyed(
       pins.slot(passed.id) is some(a) and was.slot_of(key) is some(b) and @has_traded(was, a, b)
     else => true
   }
-}
-
-// For claims: the keys with their values, in order. This is what `pairs` returns.
-pub spec fn OrderedMap.contents(self) -> List<(K, V)> {
-  opaque
-
-  claim @holds(result)
-
-  var pairs: List<(K, V)> = []
-  for done, slot in @chain.order {
-    invariant pairs.size == done and every index, pair in pairs {
-      @order[index] == pair.0 and identical(@get(pair.0), some(pair.1))
-    }
-
-    pairs = pairs + [(@slot_keys.key_at(slot), @slot_values[slot])]
-  }
-
-  pairs
-}
-
-// For claims: whether two maps have exactly the same keys, values and order.
-pub spec fn OrderedMap.has_entries_of(self, other: OrderedMap<K, V>) -> Bool {
-  identical(@contents(), other.contents())
-}
-
-// For claims: whether no cursor has been opened, closed or forgotten since `was`.
-pub spec fn OrderedMap.keeps_handles(self, was: OrderedMap<K, V>) -> Bool {
-  @cursors.next_cursor >= was.cursors.next_cursor
-    and every cursor: Cursor { @is_open(cursor) == was.is_open(cursor) }
-}
-
-// Whether a step's changes turn one map's entries into another's.
-spec fn leads<K: Key, V>(step: Step<K, V>, start: OrderedMap<K, V>, end: OrderedMap<K, V>) -> Bool {
-  identical(after_step(start.contents(), step), end.contents())
-}
-
-// What a step's changes make of some entries.
-spec fn after_step<K: Key, V>(pairs: [(K, V)], step: [Change<K, V>]) -> [(K, V)] {
-  decreases step.size
-
-  last = step.last() else return pairs
-  after_step(after_change(pairs, last), step[..step.size - 1])
-}
-
-// What a change makes of some entries.
-spec fn after_change<K: Key, V>(pairs: [(K, V)], change: Change<K, V>) -> [(K, V)] {
-  opaque
-
-  match change {
-    :insert(key, value, next, _) => {
-      at = index_of(pairs, key_of(next))
-      pairs[..at] + [(key, value)] + pairs[at..]
-    }
-    :remove(key) => {
-      at = index_of(pairs, key)
-      if at < pairs.size { pairs.without(at) } else { pairs }
-    }
-    :set(key, value) => {
-      at = index_of(pairs, key)
-      if at < pairs.size { pairs.with_item_at(at, (key, value)) } else { pairs }
-    }
-    :rename(key, new_key, _) => {
-      at = index_of(pairs, key)
-      if at < pairs.size { pairs.with_item_at(at, (new_key, pairs[at].1)) } else { pairs }
-    }
-    :trade(passed, key) => {
-      (a, b) = (index_of(pairs, key_of(passed)), index_of(pairs, key))
-      if a == pairs.size or b == pairs.size { return pairs }
-      pairs.with_item_at(a, (pairs[b].0, pairs[a].1)).with_item_at(b, (pairs[a].0, pairs[b].1))
-    }
-    :move(key, next) => {
-      at = index_of(pairs, key)
-      if at == pairs.size { return pairs }
-      target = landing(at, index_of(pairs, key_of(next)))
-      pairs.without(at)[..target] + [pairs[at]] + pairs.without(at)[target..]
-    }
-  }
-}
-
-spec fn index_of<K: Key, V>(pairs: [(K, V)], key: K?) -> Int {
-  claim 0 <= result <= pairs.size
-
-  pairs.find_where(pair => pair.0 == key) else pairs.size
 }

@@ -10,7 +10,7 @@ import ./core/peak { Peak }
 import ./core/pin_table { Detached, Pin, PinId, PinTable }
 
 part map, walking, placing, renaming, cursors, combining, set, formats, saving, proofs/trimming
-part changes, undoable, undoable_edits, steps, proofs/reversing
+part undoable, undoable_edits, steps, changes, pinning, change_model, proofs/reversing
 
 // Why an edit was refused. A refused edit changes nothing.
 pub type Refusal =
