@@ -3,30 +3,17 @@
 part of ordered
 
 // A change to one entry, which it names by key. It names any other entry by a pin, since that one's
-// key may be long. `next` is the entry to go just before, or none for the end. `detached` is for
-// the pins that were on the key that this brings back.
+// key may be long. `next` is the entry to go just before, or none for the end.
 //
 // In a trade, the entries with those two keys exchange them. A long run of trades may pass the same
 // key along, so that one is pinned.
 type Change<K, V> =
-  | insert(key: K, value: V, next: Pin<K>?, detached: Detached?)
+  | insert(absent: AbsentKey<K>, value: V, next: Pin<K>?)
   | remove(key: K)
   | set(key: K, value: V)
-  | rename(key: K, new_key: K, detached: Detached?)
+  | rename(key: K, new: AbsentKey<K>)
   | trade(passed: Pin<K>, key: K)
   | move(key: K, next: Pin<K>?)
-
-fn Change.pin(self) -> Pin<K>? {
-  match self {
-    :insert(_, _, next, _) | :move(_, next) => next
-    :trade(passed, _) => passed
-    :remove(_) | :set(_, _) | :rename(_, _, _) => none
-  }
-}
-
-fn Change.detached(self) -> Detached? {
-  if self is :insert(_, _, _, detached) | :rename(_, _, detached) { detached } else { none }
-}
 
 // A stack of changes, whose last is the first to apply.
 type Step<K, V> = List<Change<K, V>>
@@ -46,21 +33,18 @@ fn OrderedMap.apply<K: Key + Copy, V>(
 
   spec was = old self
   match take change {
-    :insert(key, value, next, detached) => {
+    :insert(absent, value, next) => {
       spec new_value = value
-      @add_entry(key, value, @unpin(next, edit pins))
-      pins.attach(detached, @size() - 1)
-      proof insert_is_reversed(was, self, key, new_value, next, detached)
-      :remove(key)
+      @bring_in(absent, value, @unpin(next, edit pins), edit pins)
+      proof insert_is_reversed(was, self, absent, new_value, next)
+      :remove(absent.key)
     }
     :remove(key) => {
       slot = @known_slot(key)
       next = @pin(@chain.after(slot), edit pins)
-      detached = pins.detach(slot)
-      pins.renumber(@chain.renumbering(slot))
-      value = @remove_entry(key, slot)
-      proof removal_is_reversed(was, self, key, value, next, detached)
-      :insert(key, value, next, detached)
+      (absent, value) = @take_out(key, slot, edit pins)
+      proof removal_is_reversed(was, self, absent, value, next)
+      :insert(absent, value, next)
     }
     :set(key, value) => {
       slot = @known_slot(key)
@@ -69,14 +53,11 @@ fn OrderedMap.apply<K: Key + Copy, V>(
       proof set_is_reversed(was, self, key, old_value, new_value)
       :set(key, old_value)
     }
-    :rename(key, new_key, returning) => {
-      slot = @known_slot(key)
-      if @has(new_key) { panic("a change fits its map") }
-      @replace_key(key, new_key)
-      detached = pins.detach(slot)
-      pins.attach(returning, slot)
-      proof rename_is_reversed(was, self, key, new_key, returning, detached)
-      :rename(new_key, key, detached)
+    :rename(key, new) => {
+      if @has(new.key) { panic("a change fits its map") }
+      gone = @exchange_key(@known_slot(key), key, new, edit pins)
+      proof rename_is_reversed(was, self, gone, new)
+      :rename(new.key, gone)
     }
     :trade(passed, key) => {
       (a, b) = (pinned_slot(pins, passed), @known_slot(key))
@@ -118,18 +99,6 @@ fn OrderedMap.flip<K: Key + Copy, V>(edit self, edit step: Step<K, V>, edit pins
   step = opposite
 }
 
-// Drops a step that will never be applied.
-fn forget<K: Key, V>(take step: Step<K, V>, edit pins: PinTable<K>) {
-  claim pins.is_within(old pins)
-
-  for change in step {
-    invariant pins.is_within(old pins)
-
-    pins.release(change.pin())
-    pins.discard(change.detached())
-  }
-}
-
 fn OrderedMap.known_slot(self, key: K) -> Slot { @slot_of(key) else panic("a change fits its map") }
 
 // What `rename_keys` needs to know of the slots after a rename or a trade.
@@ -140,7 +109,7 @@ spec fn OrderedMap.has_rekeyed(
   pins: PinTable<K>,
 ) -> Bool {
   match change {
-    :rename(key, new_key, _) => was.slot_of(key) is some(slot) and @has_renamed(was, slot, new_key)
+    :rename(key, new) => was.slot_of(key) is some(slot) and @has_renamed(was, slot, new.key)
     :trade(passed, key) =>
       pins.slot(passed.id) is some(a) and was.slot_of(key) is some(b) and @has_traded(was, a, b)
     else => true

@@ -6,13 +6,15 @@ part of ordered
 proof fn insert_is_reversed<K: Key, V>(
   was: OrderedMap<K, V>,
   now: OrderedMap<K, V>,
-  key: K,
+  absent: AbsentKey<K>,
   value: V,
   next: Pin<K>?,
-  detached: Detached?,
 ) {
+  spec key = absent.key
+
   require not was.has(key) and now.is_with(was, rank_of(was, key_of(next)), key, value)
-  claim identical(now.contents(), after_change(was.contents(), :insert(key, value, next, detached)))
+
+  claim identical(now.contents(), after_change(was.contents(), :insert(absent, value, next)))
   claim identical(after_change(now.contents(), :remove(key)), was.contents())
 
   at = rank_of(was, key_of(next))
@@ -23,15 +25,17 @@ proof fn insert_is_reversed<K: Key, V>(
 proof fn removal_is_reversed<K: Key, V>(
   was: OrderedMap<K, V>,
   now: OrderedMap<K, V>,
-  key: K,
+  absent: AbsentKey<K>,
   value: V,
   next: Pin<K>?,
-  detached: Detached?,
 ) {
+  spec key = absent.key
+
   require now.is_without(was, key) and identical(was.get(key), some(value))
   require rank_of(was, key_of(next)) == was.rank(key) + 1
+
   claim identical(now.contents(), after_change(was.contents(), :remove(key)))
-  claim identical(after_change(now.contents(), :insert(key, value, next, detached)), was.contents())
+  claim identical(after_change(now.contents(), :insert(absent, value, next)), was.contents())
 
   at = was.rank(key)
   index_is_rank(now, key_of(next))
@@ -58,15 +62,16 @@ proof fn set_is_reversed<K: Key, V>(
 proof fn rename_is_reversed<K: Key, V>(
   was: OrderedMap<K, V>,
   now: OrderedMap<K, V>,
-  key: K,
-  new_key: K,
-  returning: Detached?,
-  detached: Detached?,
+  gone: AbsentKey<K>,
+  new: AbsentKey<K>,
 ) {
-  require was.has(key) and now.order == was.order.with_item_at(was.rank(key), new_key)
+  spec key = gone.key
+
+  require was.has(key) and now.order == was.order.with_item_at(was.rank(key), new.key)
   require now.differs_only_in_keys(was)
-  claim identical(now.contents(), after_change(was.contents(), :rename(key, new_key, returning)))
-  claim identical(after_change(now.contents(), :rename(new_key, key, detached)), was.contents())
+
+  claim identical(now.contents(), after_change(was.contents(), :rename(key, new)))
+  claim identical(after_change(now.contents(), :rename(new.key, gone)), was.contents())
 
   index_is_rank(was, key)
 }
