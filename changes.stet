@@ -100,18 +100,3 @@ fn OrderedMap.flip<K: Key + Copy, V>(edit self, edit step: Step<K, V>, edit pins
 }
 
 fn OrderedMap.known_slot(self, key: K) -> Slot { @slot_of(key) else panic("a change fits its map") }
-
-// What `rename_keys` needs to know of the slots after a rename or a trade.
-spec fn OrderedMap.has_rekeyed(
-  self,
-  was: OrderedMap<K, V>,
-  change: Change<K, V>,
-  pins: PinTable<K>,
-) -> Bool {
-  match change {
-    :rename(key, new) => was.slot_of(key) is some(slot) and @has_renamed(was, slot, new.key)
-    :trade(passed, key) =>
-      pins.slot(passed.id) is some(a) and was.slot_of(key) is some(b) and @has_traded(was, a, b)
-    else => true
-  }
-}

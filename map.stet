@@ -303,6 +303,14 @@ fn OrderedMap.replace_key(edit self, key: K, take new_key: K) {
   @slot_keys.swap_remove(key)
 }
 
+// Whether a slot has a new key, and nothing else has changed.
+spec fn OrderedMap.has_renamed(self, was: OrderedMap<K, V>, slot: Slot, new_key: K) -> Bool {
+  identical((@slot_values, @chain, @cursors), (was.slot_values, was.chain, was.cursors))
+    and every at in 0..@size() {
+      @slot_keys.key_at(at) == if at == slot { new_key } else { was.slot_keys.key_at(at) }
+    }
+}
+
 fn OrderedMap.pop<K: Key + Copy, V>(edit self, place: Place) -> (K, V)? {
   require @chain.has(place)
   claim @has_popped(old self, (old self).key_of_rank((old @chain).rank(place)), result)

@@ -10,7 +10,8 @@ import ./core/peak { Peak }
 import ./core/pin_table { Detached, Pin, PinId, PinTable }
 
 part map, walking, placing, renaming, cursors, combining, set, formats, saving, proofs/trimming
-part undoable, undoable_edits, steps, changes, pinning, change_model, proofs/reversing
+part undoable, undoable_edits, undoable_renaming, steps
+part changes, pinning, change_model, proofs/reversing
 
 // Why an edit was refused. A refused edit changes nothing.
 pub type Refusal =

@@ -119,53 +119,3 @@ fn apply_rule<K: Key + Copy, E>(
 
   (new_keys, changed)
 }
-
-// Gives each of two entries the other's key. It's the entries that change slots, since a Set can
-// only swap two keys by way of its last one, which may be long.
-fn OrderedMap.trade_keys(edit self, a: Slot, b: Slot) {
-  require a < @size() and b < @size()
-  claim @has_traded(old self, a, b)
-
-  @order = proof_only(swapped(@order, @chain.rank(a), @chain.rank(b)))
-  @slot_values.swap(a, b)
-  @chain.swap(a, b)
-  spare = @slot_keys.size
-  @cursors.move_all(a, spare)
-  @cursors.move_all(b, a)
-  @cursors.move_all(spare, b)
-}
-
-// Whether the keys in two slots have changed places in the order, and nothing else has.
-spec fn OrderedMap.has_traded(self, was: OrderedMap<K, V>, a: Slot, b: Slot) -> Bool {
-  identical(@slot_keys, was.slot_keys)
-    and @chain.ranks == swapped(was.chain.ranks, a, b)
-    and @order == swapped(was.order, was.chain.rank(a), was.chain.rank(b))
-    and @differs_only_in_keys(was)
-}
-
-// Whether a slot has a new key, and nothing else has changed.
-spec fn OrderedMap.has_renamed(self, was: OrderedMap<K, V>, slot: Slot, new_key: K) -> Bool {
-  identical((@slot_values, @chain, @cursors), (was.slot_values, was.chain, was.cursors))
-    and every at in 0..@size() {
-      @slot_keys.key_at(at) == if at == slot { new_key } else { was.slot_keys.key_at(at) }
-    }
-}
-
-// Whether each slot's entry is the one that `was` had in its origin, and those below `done` have
-// their new keys.
-spec fn OrderedMap.is_partly_renamed(
-  self,
-  was: OrderedMap<K, V>,
-  new_keys: Set<K>,
-  origins: [Slot],
-  done: Int,
-) -> Bool {
-  @differs_only_in_keys(was)
-    and origins.size == @size()
-    and new_keys.size == @size()
-    and every slot, origin in origins {
-      origin < @size()
-        and @chain.ranks[slot] == was.chain.ranks[origin]
-        and if slot < done { @slot_keys.key_at(slot) == new_keys.key_at(origin) }
-    }
-}

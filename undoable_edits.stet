@@ -1,5 +1,6 @@
 // Editing a map that has a history. Each edit gives a plain map's answer or refusal, and is
 // recorded unless it writes no value and leaves the keys and their order as they were.
+// `rename_keys` is in undoable_renaming.stet.
 
 part of ordered
 
@@ -63,46 +64,6 @@ pub fn UndoableMap.rename(edit self, key: K, take new_key: K) fails Refusal {
   if new_key == key { return }
   if @has(new_key) { fail :duplicate_key }
   @make(:rename(@map.slot_keys.key_at(slot), fresh(new_key)))
-}
-
-pub fn UndoableMap.rename_keys<K: Key + Copy, V: Copy, E>(
-  edit self,
-  rule: fn(take K) -> K fails E,
-) -> ignorable Size fails E | Refusal {
-  spec was = old @map
-  claim succeeds == can_rename(was.keys(), rule)
-  claim if fails { identical(self, old self) }
-  claim if succeeds {
-    is_renaming(was.keys(), @map.keys(), rule) and @map.differs_only_in_keys(was)
-  }
-
-  claim if succeeds { result == count_changes(was.order, @map.order) }
-
-  Renaming { slot_keys: new_keys, order, changed } = plan_renaming(@map.keys(), @map.chain, rule)
-
-  // A trade sends an entry to the slot that has its new key, and brings another here. This has the
-  // slot that each entry started in.
-  var origins: List<Slot> = List.filled_by(@size(), slot => slot)
-  for slot in 0..@size() {
-    invariant @keeps_history(old self) and @map.is_partly_renamed(was, new_keys, origins, slot)
-
-    while @map.slot_keys.key_at(slot) != new_keys.key_at(origins[slot]) {
-      invariant @keeps_history(old self) and @map.is_partly_renamed(was, new_keys, origins, slot)
-
-      new_key: K = copy new_keys.key_at(origins[slot])
-      if @map.slot_of(new_key) is some(holder) {
-        passed = @pins.pin(slot, @map.slot_keys.key_at(slot))
-        @make(:trade(passed, new_key))
-        origins.swap(slot, holder)
-      } else {
-        @make(:rename(@map.slot_keys.key_at(slot), fresh(new_key)))
-      }
-    }
-  }
-
-  prove every rank, slot in @map.chain.order { origins[slot] == was.chain.order[rank] }
-  prove @map.order == order
-  changed
 }
 
 pub fn UndoableMap.remove(edit self, key: K) -> ignorable V? { (try @pop(@map.slot_of(key))).1 }
