@@ -58,10 +58,7 @@ fn OrderedMap.trade_keys(edit self, a: Slot, b: Slot) {
   @order = proof_only(swapped(@order, @chain.rank(a), @chain.rank(b)))
   @slot_values.swap(a, b)
   @chain.swap(a, b)
-  spare = @slot_keys.size
-  @cursors.move_all(a, spare)
-  @cursors.move_all(b, a)
-  @cursors.move_all(spare, b)
+  @cursors.swap(a, b)
 }
 
 // Whether the keys in two slots have changed places in the order, and nothing else has.

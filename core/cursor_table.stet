@@ -133,6 +133,28 @@ pub fn CursorTable.move_all(edit self, source: Place, target: Place) {
   @group_at[target] = id
 }
 
+// Moves the cursors that are at each of two places to the other.
+pub fn CursorTable.swap(edit self, a: Place, b: Place) {
+  claim every cursor: CursorId { @is_open(cursor) == (old self).is_open(cursor) }
+  claim every cursor: CursorId {
+    was = (old self).place(cursor)
+    if @is_open(cursor) {
+      @place(cursor) == if was == a { b } else if was == b { a } else { was }
+    }
+  }
+
+  (from_a, from_b) = (@group_at.swap_remove(a), @group_at.swap_remove(b))
+  if from_a is some(id) {
+    @groups[id].place = b
+    @group_at[b] = id
+  }
+
+  if from_b is some(id) {
+    @groups[id].place = a
+    @group_at[a] = id
+  }
+}
+
 // For claims: whether every other cursor is as it was.
 pub spec fn CursorTable.differs_only_in(self, was: CursorTable, cursor: CursorId) -> Bool {
   every other: CursorId {

@@ -24,3 +24,15 @@ test "a cursor leaves nothing behind where it has been, or once it's closed" {
   expect table.groups.is_empty() and table.group_at.is_empty() and table.group_of.is_empty()
   expect table.open(0) != cursor
 }
+
+test "two places swap their cursors, even if one has none or they're the same" {
+  var table = CursorTable.new()
+  places: List<Place> = [0, 0, 1, none]
+  cursors = places.map(place => table.open(place))
+  (a, b) = (Size(each(0..3)), Size(each(0..3)))
+  table.swap(a, b)
+  for index, was in places {
+    expected: Place = if was == a { b } else if was == b { a } else { was }
+    expect table.place_of(cursors[index]) == expected
+  }
+}
