@@ -50,9 +50,9 @@ spec fn after_change<K: Key, V>(pairs: [(K, V)], change: Change<K, V>) -> [(K, V
   opaque
 
   match change {
-    :insert(absent, value, next) => {
+    :insert(key, value, next) | :reinsert(key, value, next, _) => {
       at = index_of(pairs, key_of(next))
-      pairs[..at] + [(absent.key, value)] + pairs[at..]
+      pairs[..at] + [(key, value)] + pairs[at..]
     }
     :remove(key) => {
       at = index_of(pairs, key)
@@ -62,9 +62,9 @@ spec fn after_change<K: Key, V>(pairs: [(K, V)], change: Change<K, V>) -> [(K, V
       at = index_of(pairs, key)
       if at < pairs.size { pairs.with_item_at(at, (key, value)) } else { pairs }
     }
-    :rename(key, new) => {
+    :rename(key, new_key) | :rename_back(key, new_key, _) => {
       at = index_of(pairs, key)
-      if at < pairs.size { pairs.with_item_at(at, (new.key, pairs[at].1)) } else { pairs }
+      if at < pairs.size { pairs.with_item_at(at, (new_key, pairs[at].1)) } else { pairs }
     }
     :trade(passed, key) => {
       (a, b) = (index_of(pairs, key_of(passed)), index_of(pairs, key))

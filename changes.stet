@@ -8,12 +8,16 @@ part of ordered
 // In a trade, the entries with those two keys exchange them. A long run of trades may pass the same
 // key along, so that one is pinned.
 type Change<K, V> =
-  | insert(absent: AbsentKey<K>, value: V, next: Pin<K>?)
+  | insert(key: K, value: V, next: Pin<K>?)
   | remove(key: K)
   | set(key: K, value: V)
-  | rename(key: K, new: AbsentKey<K>)
+  | rename(key: K, new_key: K)
   | trade(passed: Pin<K>, key: K)
   | move(key: K, next: Pin<K>?)
+  // These take back a removal and a rename. They're an insert and a rename whose key is coming
+  // back, and `detached` is for any pins that it had when it left.
+  | reinsert(key: K, value: V, next: Pin<K>?, detached: Detached?)
+  | rename_back(key: K, new_key: K, detached: Detached?)
 
 // A stack of changes, whose last is the first to apply.
 type Step<K, V> = List<Change<K, V>>
@@ -33,18 +37,24 @@ fn OrderedMap.apply<K: Key + Copy, V>(
 
   spec was = old self
   match take change {
-    :insert(absent, value, next) => {
+    :insert(key, value, next) => {
       spec new_value = value
-      @bring_in(absent, value, @unpin(next, edit pins), edit pins)
-      proof insert_is_reversed(was, self, absent, new_value, next)
-      :remove(absent.key)
+      @add_entry(key, value, @unpin(next, edit pins))
+      proof insert_is_reversed(was, self, key, new_value, next, none)
+      :remove(key)
+    }
+    :reinsert(key, value, next, returning) => {
+      spec new_value = value
+      @bring_back(key, value, @unpin(next, edit pins), returning, edit pins)
+      proof insert_is_reversed(was, self, key, new_value, next, returning)
+      :remove(key)
     }
     :remove(key) => {
       slot = @known_slot(key)
       next = @pin(@chain.after(slot), edit pins)
-      (absent, value) = @take_out(key, slot, edit pins)
-      proof removal_is_reversed(was, self, absent, value, next)
-      :insert(absent, value, next)
+      (value, detached) = @take_out(key, slot, edit pins)
+      proof removal_is_reversed(was, self, key, value, next, detached)
+      :reinsert(key, value, next, detached)
     }
     :set(key, value) => {
       slot = @known_slot(key)
@@ -53,11 +63,15 @@ fn OrderedMap.apply<K: Key + Copy, V>(
       proof set_is_reversed(was, self, key, old_value, new_value)
       :set(key, old_value)
     }
-    :rename(key, new) => {
-      if @has(new.key) { panic("a change fits its map") }
-      gone = @exchange_key(@known_slot(key), key, new, edit pins)
-      proof rename_is_reversed(was, self, gone, new)
-      :rename(new.key, gone)
+    :rename(key, new_key) => {
+      detached = @exchange_key(key, new_key, none, edit pins)
+      proof rename_is_reversed(was, self, key, new_key, none, detached)
+      :rename_back(new_key, key, detached)
+    }
+    :rename_back(key, new_key, returning) => {
+      detached = @exchange_key(key, new_key, returning, edit pins)
+      proof rename_is_reversed(was, self, key, new_key, returning, detached)
+      :rename_back(new_key, key, detached)
     }
     :trade(passed, key) => {
       (a, b) = (pinned_slot(pins, passed), @known_slot(key))

@@ -2,68 +2,56 @@
 
 part of ordered
 
-// A key that's out of the map. One that was pinned when it left has a Detached, so that its pins
-// find it again when an undo or a redo brings it back.
-type AbsentKey<K> { key: K, detached: Detached? }
-
-// A key that comes from the caller, and so has no pins.
-fn fresh<K>(take key: K) -> AbsentKey<K> { AbsentKey { key, detached: none } }
-
-// `add_entry`, for a map with pins.
-fn OrderedMap.bring_in(
-  edit self,
-  take absent: AbsentKey<K>,
-  take value: V,
-  next: Place,
-  edit pins: PinTable<K>,
-) {
-  proved require @has_pins(pins) and absent.is_known_to(pins) and @chain.has(next)
-  claim not (old self).has(old absent.key)
-  claim @is_with(old self, (old @chain).rank(next), old absent.key, old value)
-  claim @has_pins(pins) and pins.keeps_ids(old pins)
-
-  @add_entry(take absent.key, value, next)
-  pins.attach(absent.detached, @size() - 1)
-}
-
-// `remove_entry`, for a map with pins.
-fn OrderedMap.take_out(
+// `add_entry`, for a key that was taken out. `returning` gives it its pins again.
+fn OrderedMap.bring_back(
   edit self,
   take key: K,
-  slot: Slot,
+  take value: V,
+  next: Place,
+  returning: Detached?,
   edit pins: PinTable<K>,
-) -> (AbsentKey<K>, V) {
-  proved require @has_pins(pins) and @slot_of(key) == slot
-  claim @is_without(old self, old key) and identical(some(result.1), (old self).get(old key))
-  claim result.0.key == old key and result.0.is_known_to(pins)
+) {
+  proved require @has_pins(pins) and stands_for(pins, returning, key) and @chain.has(next)
+  claim not (old self).has(old key)
+  claim @is_with(old self, (old @chain).rank(next), old key, old value)
   claim @has_pins(pins) and pins.keeps_ids(old pins)
+
+  @add_entry(key, value, next)
+  pins.attach(returning, @size() - 1)
+}
+
+// `remove_entry`, for a map with pins. It also returns what gives the key its pins again.
+fn OrderedMap.take_out(edit self, key: K, slot: Slot, edit pins: PinTable<K>) -> (V, Detached?) {
+  proved require @has_pins(pins) and @slot_of(key) == slot
+  claim @is_without(old self, key) and identical(some(result.0), (old self).get(key))
+  claim @has_pins(pins) and pins.keeps_ids(old pins) and stands_for(pins, result.1, key)
 
   detached = pins.detach(slot)
   pins.renumber(@chain.renumbering(slot))
-  value = @remove_entry(key, slot)
-  (AbsentKey { key, detached }, value)
+  (@remove_entry(key, slot), detached)
 }
 
-// `replace_key`, for a map with pins. It returns the key that has left.
+// `replace_key`, for a map with pins. The old key leaves as in `take_out`, and the new one arrives
+// as in `bring_back`.
 fn OrderedMap.exchange_key(
   edit self,
-  slot: Slot,
-  take key: K,
-  take new: AbsentKey<K>,
+  key: K,
+  take new_key: K,
+  returning: Detached?,
   edit pins: PinTable<K>,
-) -> AbsentKey<K> {
-  proved require @slot_of(key) == slot and not @has(new.key)
-  proved require @has_pins(pins) and new.is_known_to(pins)
+) -> Detached? {
+  proved require @has_pins(pins) and stands_for(pins, returning, new_key)
   spec was = old self
-  claim @order == was.order.with_item_at(was.rank(old key), old new.key)
-  claim @has_renamed(was, slot, old new.key)
-  claim result.key == old key and result.is_known_to(pins)
-  claim @has_pins(pins) and pins.keeps_ids(old pins)
+  claim @order == was.order.with_item_at(was.rank(key), old new_key)
+  claim was.slot_of(key) is some(slot) and @has_renamed(was, slot, old new_key)
+  claim @has_pins(pins) and pins.keeps_ids(old pins) and stands_for(pins, result, key)
 
-  @replace_key(key, take new.key)
+  slot = @known_slot(key)
+  if @has(new_key) { panic("a change fits its map") }
+  @replace_key(key, new_key)
   detached = pins.detach(slot)
-  pins.attach(new.detached, slot)
-  AbsentKey { key, detached }
+  pins.attach(returning, slot)
+  detached
 }
 
 // Pins the key that's at a place, or returns none for the end.
@@ -104,14 +92,14 @@ fn forget<K: Key, V>(take step: Step<K, V>, edit pins: PinTable<K>) {
 
 fn Change.pin(self) -> Pin<K>? {
   match self {
-    :insert(_, _, next) | :move(_, next) => next
+    :insert(_, _, next) | :reinsert(_, _, next, _) | :move(_, next) => next
     :trade(passed, _) => passed
-    :remove(_) | :set(_, _) | :rename(_, _) => none
+    :remove(_) | :set(_, _) | :rename(_, _) | :rename_back(_, _, _) => none
   }
 }
 
 fn Change.detached(self) -> Detached? {
-  if self is :insert(absent, _, _) | :rename(_, absent) { absent.detached } else { none }
+  if self is :reinsert(_, _, _, detached) | :rename_back(_, _, detached) { detached } else { none }
 }
 
 spec fn key_of<K>(pin: Pin<K>?) -> K? { (try pin).key() }
@@ -134,11 +122,13 @@ spec fn OrderedMap.has_pins(self, pins: PinTable<K>) -> Bool {
 // Whether a change's ids stand for the keys that it means.
 spec fn Change.is_known_to<K: Key, V>(self, pins: PinTable<K>) -> Bool {
   (if @pin() is some(pin) { pins.names(pin.id, pin.key()) })
-    and if self is :insert(absent, _, _) | :rename(_, absent) { absent.is_known_to(pins) }
+    and if self is :reinsert(key, _, _, detached) | :rename_back(_, key, detached) {
+      stands_for(pins, detached, key)
+    }
 }
 
-spec fn AbsentKey.is_known_to<K: Key>(self, pins: PinTable<K>) -> Bool {
-  if @detached is some(detached) { pins.names(detached.id, @key) }
+spec fn stands_for<K: Key>(pins: PinTable<K>, detached: Detached?, key: K) -> Bool {
+  if detached is some(held) { pins.names(held.id, key) }
 }
 
 spec fn knows<K: Key, V>(pins: PinTable<K>, step: [Change<K, V>]) -> Bool {

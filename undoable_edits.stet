@@ -14,7 +14,7 @@ pub fn UndoableMap.put(edit self, take key: K, take value: V) -> ignorable V? {
 // `get_or_insert(key, []).push(x)` doesn't build, since that would silently edit the copy.
 pub fn UndoableMap.get_copy_or_insert(edit self, take key: K, take value: V) -> V {
   slot = @map.slot_of(key) else @size()
-  if slot == @size() { @append(key, value) }
+  if slot == @size() { @make(:insert(key, value, none)) }
   @map.slot_values[slot]
 }
 
@@ -48,7 +48,7 @@ pub fn UndoableMap.update_or_insert<K: Key + Copy, V: Copy, E>(
 ) fails E {
   if @update(key, change) { return }
   change(edit value)
-  @append(key, value)
+  @make(:insert(key, value, none))
 }
 
 pub fn UndoableMap.put_all(edit self, other: OrderedMap<K, V>) {
@@ -63,7 +63,7 @@ pub fn UndoableMap.rename(edit self, key: K, take new_key: K) fails Refusal {
   slot = @map.slot_of(key) else fail :missing_key
   if new_key == key { return }
   if @has(new_key) { fail :duplicate_key }
-  @make(:rename(@map.slot_keys.key_at(slot), fresh(new_key)))
+  @make(:rename(@map.slot_keys.key_at(slot), new_key))
 }
 
 pub fn UndoableMap.remove(edit self, key: K) -> ignorable V? { (try @pop(@map.slot_of(key))).1 }
@@ -122,12 +122,7 @@ pub fn UndoableMap.move_to_back(edit self, key: K) fails Refusal { @move_entry(k
 
 // This is `put`, without a copy of the old value to return.
 fn UndoableMap.write(edit self, take key: K, take value: V) {
-  if @has(key) { @make(:set(key, value)) } else { @append(key, value) }
-}
-
-// Adds a missing key last.
-fn UndoableMap.append(edit self, take key: K, take value: V) {
-  @make(:insert(fresh(key), value, none))
+  @make(if @has(key) { :set(key, value) } else { :insert(key, value, none) })
 }
 
 fn UndoableMap.update_entry<K: Key + Copy, V: Copy, E>(
@@ -159,7 +154,7 @@ fn UndoableMap.insert_entry(edit self, take key: K, take value: V, next: Place) 
 
   if @has(key) { fail Refusal.duplicate_key }
   pin = @map.pin(next, edit @pins)
-  @make(:insert(fresh(key), value, pin))
+  @make(:insert(key, value, pin))
 }
 
 fn UndoableMap.move_entry(edit self, key: K, next: Place) {

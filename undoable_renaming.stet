@@ -39,7 +39,7 @@ pub fn UndoableMap.rename_keys<K: Key + Copy, V: Copy, E>(
         @make(:trade(passed, new_key))
         origins.swap(slot, holder)
       } else {
-        @make(:rename(@map.slot_keys.key_at(slot), fresh(new_key)))
+        @make(:rename(@map.slot_keys.key_at(slot), new_key))
       }
     }
   }
@@ -77,7 +77,8 @@ spec fn OrderedMap.has_rekeyed(
   pins: PinTable<K>,
 ) -> Bool {
   match change {
-    :rename(key, new) => was.slot_of(key) is some(slot) and @has_renamed(was, slot, new.key)
+    :rename(key, new_key) | :rename_back(key, new_key, _) =>
+      was.slot_of(key) is some(slot) and @has_renamed(was, slot, new_key)
     :trade(passed, key) =>
       pins.slot(passed.id) is some(a) and was.slot_of(key) is some(b) and @has_traded(was, a, b)
     else => true

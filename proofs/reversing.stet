@@ -6,15 +6,17 @@ part of ordered
 proof fn insert_is_reversed<K: Key, V>(
   was: OrderedMap<K, V>,
   now: OrderedMap<K, V>,
-  absent: AbsentKey<K>,
+  key: K,
   value: V,
   next: Pin<K>?,
+  detached: Detached?,
 ) {
-  spec key = absent.key
-
   require not was.has(key) and now.is_with(was, rank_of(was, key_of(next)), key, value)
-
-  claim identical(now.contents(), after_change(was.contents(), :insert(absent, value, next)))
+  claim identical(now.contents(), after_change(was.contents(), :insert(key, value, next)))
+  claim identical(
+    now.contents(),
+    after_change(was.contents(), :reinsert(key, value, next, detached)),
+  )
   claim identical(after_change(now.contents(), :remove(key)), was.contents())
 
   at = rank_of(was, key_of(next))
@@ -25,17 +27,18 @@ proof fn insert_is_reversed<K: Key, V>(
 proof fn removal_is_reversed<K: Key, V>(
   was: OrderedMap<K, V>,
   now: OrderedMap<K, V>,
-  absent: AbsentKey<K>,
+  key: K,
   value: V,
   next: Pin<K>?,
+  detached: Detached?,
 ) {
-  spec key = absent.key
-
   require now.is_without(was, key) and identical(was.get(key), some(value))
   require rank_of(was, key_of(next)) == was.rank(key) + 1
-
   claim identical(now.contents(), after_change(was.contents(), :remove(key)))
-  claim identical(after_change(now.contents(), :insert(absent, value, next)), was.contents())
+  claim identical(
+    after_change(now.contents(), :reinsert(key, value, next, detached)),
+    was.contents(),
+  )
 
   at = was.rank(key)
   index_is_rank(now, key_of(next))
@@ -62,16 +65,22 @@ proof fn set_is_reversed<K: Key, V>(
 proof fn rename_is_reversed<K: Key, V>(
   was: OrderedMap<K, V>,
   now: OrderedMap<K, V>,
-  gone: AbsentKey<K>,
-  new: AbsentKey<K>,
+  key: K,
+  new_key: K,
+  returning: Detached?,
+  detached: Detached?,
 ) {
-  spec key = gone.key
-
-  require was.has(key) and now.order == was.order.with_item_at(was.rank(key), new.key)
+  require was.has(key) and now.order == was.order.with_item_at(was.rank(key), new_key)
   require now.differs_only_in_keys(was)
-
-  claim identical(now.contents(), after_change(was.contents(), :rename(key, new)))
-  claim identical(after_change(now.contents(), :rename(new.key, gone)), was.contents())
+  claim identical(now.contents(), after_change(was.contents(), :rename(key, new_key)))
+  claim identical(
+    now.contents(),
+    after_change(was.contents(), :rename_back(key, new_key, returning)),
+  )
+  claim identical(
+    after_change(now.contents(), :rename_back(new_key, key, detached)),
+    was.contents(),
+  )
 
   index_is_rank(was, key)
 }
