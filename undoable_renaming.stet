@@ -19,7 +19,19 @@ pub fn UndoableMap.rename_keys<K: Key + Copy, V: Copy, E>(
 
   claim if succeeds { result == count_changes(was.order, @map.order) }
 
-  Renaming { slot_keys: new_keys, order, changed } = plan_renaming(@map.keys(), @map.chain, rule)
+  Renaming { slot_keys, order, changed } = plan_renaming(@map.keys(), @map.chain, rule)
+  @adopt_keys(slot_keys)
+  prove @map.order == order
+  changed
+}
+
+// Gives each entry the key that `new_keys` has in that entry's slot.
+fn UndoableMap.adopt_keys(edit self, new_keys: Set<K>) {
+  from new_keys
+  proved require new_keys.size == @size()
+  spec was = old @map
+  claim @keeps_history(old self) and @map.differs_only_in_keys(was)
+  claim every rank, slot in was.chain.order { @map.order[rank] == new_keys.key_at(slot) }
 
   // A trade sends an entry to the slot that has its new key, and brings another here. This has the
   // slot that each entry started in.
@@ -45,8 +57,6 @@ pub fn UndoableMap.rename_keys<K: Key + Copy, V: Copy, E>(
   }
 
   prove every rank, slot in @map.chain.order { origins[slot] == was.chain.order[rank] }
-  prove @map.order == order
-  changed
 }
 
 // Gives each of two entries the other's key. It's the entries that change slots, since a Set can
@@ -69,7 +79,7 @@ spec fn OrderedMap.has_traded(self, was: OrderedMap<K, V>, a: Slot, b: Slot) -> 
     and @differs_only_in_keys(was)
 }
 
-// What `rename_keys` needs to know of the slots after a rename or a trade.
+// What `adopt_keys` needs to know of the slots after a rename or a trade.
 spec fn OrderedMap.has_rekeyed(
   self,
   was: OrderedMap<K, V>,
