@@ -9,7 +9,8 @@ import ./core/cursor_table { CursorId, CursorTable }
 import ./core/peak { Peak }
 import ./core/pin_table { Detached, Pin, PinId, PinTable }
 
-part map, walking, placing, renaming, cursors, combining, set, formats, saving, proofs/trimming
+part map, walking, placing, renaming, cursors, combining, set, proofs/trimming
+part comparing, printing, saving, lending, versions
 part undoable, undoable_edits, undoable_renaming, steps
 part changes, pinning, change_model, proofs/reversing
 
