@@ -4,7 +4,7 @@
 import ordered { Cursor, Entry, OrderedMap, OrderedSet, Refusal, UndoableMap }
 import random
 
-// With so few keys, steps often name the same one.
+// With so few keys, calls often name the same one.
 const key_count = 7
 const cursor_count = 4
 
@@ -14,6 +14,7 @@ type Which = Int where 0 <= it < cursor_count
 type Action =
   | put
   | get_or_insert
+  | update_or_insert
   | insert_before
   | insert_after
   | insert_at
@@ -42,12 +43,12 @@ type Action =
   | difference
 
 // Each action uses only the fields that it needs. `right` has the keys of a map to combine with.
-data Step { action: Action, key: Name, other: Name, cursor: Which, right: List<Name> }
+data Call { action: Action, key: Name, other: Name, cursor: Which, right: List<Name> }
 
 // The entries of the map to combine with, in order.
-fn right_rows(step: Step, value: Int) -> List<(Int, Int)> {
+fn right_rows(call: Call, value: Int) -> List<(Int, Int)> {
   var keys = List<Int>()
-  for key in step.right { keys.push_unique(key) }
+  for key in call.right { keys.push_unique(key) }
   keys.map(key => (key, value * key))
 }
 
@@ -57,15 +58,21 @@ fn blend(key: Int, left: Int, right: Int) -> Int { (key + 3 * left + 5 * right) 
 // A rule that gives each key of `right` the one after it, and the last one `other`. That makes
 // chains, cycles and clashes. Some of these rules fail at `key`, as `rename_keys` itself never
 // does.
-fn new_name(step: Step, name: Int) -> Int {
-  if name == step.key and step.cursor == 0 { fail Refusal.missing_anchor }
-  names = keys_of(right_rows(step, 0))
+fn new_name(call: Call, name: Int) -> Int {
+  if name == call.key and call.cursor == 0 { fail Refusal.missing_anchor }
+  names = keys_of(right_rows(call, 0))
   index = names.find(name) else return name
-  names.get(index + 1) else step.other
+  names.get(index + 1) else call.other
 }
 
 // What a call returned, or why it was refused.
-type Outcome = done | stepped(Bool) | value(Int?) | entry((Int, Int)?) | refused(Refusal)
+type Outcome =
+  | done
+  | stepped(Bool)
+  | value(Int?)
+  | entry((Int, Int)?)
+  | refused(Refusal)
+  | no_such_method  // The type under test has no such call, so its model skips it too.
 
 // A cursor is the key that it's on, or none at the end.
 type Model { rows: List<(Int, Int)>, cursors: List<Int?> }
@@ -107,8 +114,8 @@ fn Model.remove(edit self, key: Int?) -> ignorable (Int, Int)? {
   row
 }
 
-fn Model.apply(edit self, step: Step, value: Int) -> Outcome {
-  Step { action, key, other, cursor, right } = step
+fn Model.apply(edit self, call: Call, value: Int) -> Outcome {
+  Call { action, key, other, cursor, right } = call
   under = @cursors[cursor]
   match action {
     :put => return :value(@put(key, value))
@@ -116,6 +123,7 @@ fn Model.apply(edit self, step: Step, value: Int) -> Outcome {
       if not @has(key) { @put(key, value) }
       return :value(@get(key))
     }
+    :update_or_insert => @put(key, blend(key, @get(key) else other, value))
     :insert_before | :insert_after => {
       if not @has(other) { fail Refusal.missing_anchor }
       @insert(@index_of(other) + Int(action is :insert_after), key, value)
@@ -128,9 +136,9 @@ fn Model.apply(edit self, step: Step, value: Int) -> Outcome {
       @redirect(key, other)
     }
     :rename_keys => {
-      rows = @rows.map(row => (new_name(step, row.0), row.1))
+      rows = @rows.map(row => (new_name(call, row.0), row.1))
       if rows.any(row => rows.count(twin => twin.0 == row.0) > 1) { fail Refusal.duplicate_key }
-      changed = @rows.count(row => new_name(step, row.0) != row.0)
+      changed = @rows.count(row => new_name(call, row.0) != row.0)
       @relabel(rows)
       return :value(changed)
     }
@@ -164,8 +172,8 @@ fn Model.apply(edit self, step: Step, value: Int) -> Outcome {
     }
     :seek => if @has(key) { @cursors[cursor] = key } else { fail Refusal.missing_key }
     :reopen => @cursors[cursor] = if @has(key) { key } else { @key_of(0) }
-    :put_all | :union => for (name, theirs) in right_rows(step, value) { @put(name, theirs) }
-    :union_with => for (name, theirs) in right_rows(step, value) {
+    :put_all | :union => for (name, theirs) in right_rows(call, value) { @put(name, theirs) }
+    :union_with => for (name, theirs) in right_rows(call, value) {
       @put(name, if @get(name) is some(ours) { blend(name, ours, theirs) } else { theirs })
     }
     :intersection => for row in @rows.filter(row => not right.has(row.0)) { @remove(row.0) }
@@ -177,9 +185,9 @@ fn Model.apply(edit self, step: Step, value: Int) -> Outcome {
 
 // It's built back to front, so that its order isn't the one it's stored in, and it has cursors of
 // its own.
-fn right_map(step: Step, value: Int) -> OrderedMap<Int, Int> {
+fn right_map(call: Call, value: Int) -> OrderedMap<Int, Int> {
   var map = OrderedMap<Int, Int>.new()
-  for (key, stored) in right_rows(step, value).reversed() {
+  for (key, stored) in right_rows(call, value).reversed() {
     map.insert_at(map.cursor_at_start(), key, stored) catch _ { panic("the keys are distinct") }
   }
 
@@ -189,18 +197,22 @@ fn right_map(step: Step, value: Int) -> OrderedMap<Int, Int> {
 fn apply_to_map(
   edit map: OrderedMap<Int, Int>,
   edit cursor: Cursor,
-  step: Step,
+  call: Call,
   value: Int,
 ) -> Outcome {
-  Step { action, key, other, .. } = step
+  Call { action, key, other, .. } = call
   match action {
     :put => return :value(map.put(key, value))
     :get_or_insert => return :value(map.get_or_insert(key, value))
+    :update_or_insert => {
+      edit ours = map.get_or_insert(key, other)
+      ours = blend(key, ours, value)
+    }
     :insert_before => map.insert_before(other, key, value)
     :insert_after => map.insert_after(other, key, value)
     :insert_at => map.insert_at(cursor, key, value)
     :rename => map.rename(key, other)
-    :rename_keys => return :value(map.rename_keys(name => new_name(step, name)))
+    :rename_keys => return :value(map.rename_keys(name => new_name(call, name)))
     :move_before => map.move_before(other, key)
     :move_after => map.move_after(other, key)
     :move_to_front => map.move_to_front(key)
@@ -220,11 +232,11 @@ fn apply_to_map(
       map.close(cursor)
       cursor = map.cursor_at(key) else map.cursor_at_start()
     }
-    :put_all => map.put_all(right_map(step, value))
-    :union => map = map.union(right_map(step, value))
-    :union_with => map = map.union_with(right_map(step, value), blend)
-    :intersection => map = map.intersection(right_map(step, value))
-    :difference => map = map.difference(right_map(step, value))
+    :put_all => map.put_all(right_map(call, value))
+    :union => map = map.union(right_map(call, value))
+    :union_with => map = map.union_with(right_map(call, value), blend)
+    :intersection => map = map.intersection(right_map(call, value))
+    :difference => map = map.difference(right_map(call, value))
   }
 
   :done
@@ -232,16 +244,16 @@ fn apply_to_map(
 
 fn row_of(entry: Entry<Int, Int>) -> (Int, Int) { (entry.key, entry.value) }
 
-fn expect_map_agrees(steps: [Step]) {
+fn expect_map_agrees(calls: [Call]) {
   var map = OrderedMap<Int, Int>.new()
   var cursors = List.filled_by(cursor_count, _ => map.cursor_at_end())
   var model = Model { rows: [], cursors: List.filled(cursor_count, none) }
-  for value, step in steps {
-    outcome = apply_to_map(edit map, edit cursors[step.cursor], step, value) catch why {
+  for value, call in calls {
+    outcome = apply_to_map(edit map, edit cursors[call.cursor], call, value) catch why {
       :refused(why)
     }
 
-    expected = model.apply(step, value) catch why { :refused(why) }
+    expected = model.apply(call, value) catch why { :refused(why) }
     expect outcome == expected
     expect map.pairs() == model.rows and map.size() == model.rows.size
     expect map.iter().map(entry => row_of(entry)) == model.rows
@@ -260,15 +272,15 @@ fn expect_map_agrees(steps: [Step]) {
 }
 
 // The set answers as a map would whose values were all 0.
-fn apply_to_set(edit set: OrderedSet<Int>, edit cursor: Cursor, step: Step) -> Outcome {
-  Step { action, key, other, right, .. } = step
+fn apply_to_set(edit set: OrderedSet<Int>, edit cursor: Cursor, call: Call) -> Outcome {
+  Call { action, key, other, right, .. } = call
   match action {
     :put => return :value(if set.add(key) { none } else { 0 })
     :insert_before => set.insert_before(other, key)
     :insert_after => set.insert_after(other, key)
     :insert_at => set.insert_at(cursor, key)
     :rename => set.rename(key, other)
-    :rename_keys => return :value(set.rename_keys(name => new_name(step, name)))
+    :rename_keys => return :value(set.rename_keys(name => new_name(call, name)))
     :move_before => set.move_before(other, key)
     :move_after => set.move_after(other, key)
     :move_to_front => set.move_to_front(key)
@@ -291,7 +303,7 @@ fn apply_to_set(edit set: OrderedSet<Int>, edit cursor: Cursor, step: Step) -> O
     :union => set = set.union(set_of(right))
     :intersection => set = set.intersection(set_of(right))
     :difference => set = set.difference(set_of(right))
-    :get_or_insert | :set | :set_at | :union_with => panic("a set has no values")
+    :get_or_insert | :update_or_insert | :set | :set_at | :union_with => return :no_such_method
   }
 
   :done
@@ -299,14 +311,14 @@ fn apply_to_set(edit set: OrderedSet<Int>, edit cursor: Cursor, step: Step) -> O
 
 fn set_of(names: [Name]) -> OrderedSet<Int> { OrderedSet.of(names.map(name => Int(name))) }
 
-fn expect_set_agrees(steps: [Step]) {
+fn expect_set_agrees(calls: [Call]) {
   var set = OrderedSet<Int>.new()
   var cursors = List.filled_by(cursor_count, _ => set.cursor_at_end())
   var model = Model { rows: [], cursors: List.filled(cursor_count, none) }
-  for step in steps {
-    if step.action is :get_or_insert | :set | :set_at | :union_with { continue }
-    outcome = apply_to_set(edit set, edit cursors[step.cursor], step) catch why { :refused(why) }
-    expected = model.apply(step, 0) catch why { :refused(why) }
+  for call in calls {
+    outcome = apply_to_set(edit set, edit cursors[call.cursor], call) catch why { :refused(why) }
+    if outcome is :no_such_method { continue }
+    expected = model.apply(call, 0) catch why { :refused(why) }
     expect outcome == expected
     keys = model.rows.map(row => row.0)
     expect set.keys() == keys and set.size() == keys.size and set.is_empty() == keys.is_empty()
@@ -319,9 +331,9 @@ fn expect_set_agrees(steps: [Step]) {
 }
 
 // Generated lists are short, and their maps are nearly empty. This keeps a map well filled.
-fn long_run(seed: Int) -> List<Step> {
+fn long_run(seed: Int) -> List<Call> {
   var rng = random.new(seed)
-  List.filled_by(3000, _ => Step {
+  List.filled_by(3200, _ => Call {
     action: if rng.below(4) == 0 { :put } else { Action.all[rng.below(Action.all.size)] },
     key: rng.below(key_count),
     other: rng.below(key_count),
@@ -330,9 +342,9 @@ fn long_run(seed: Int) -> List<Step> {
   })
 }
 
-test "the map agrees with a plain list" (steps: List<Step>) { expect_map_agrees(steps) }
+test "the map agrees with a plain list" (calls: List<Call>) { expect_map_agrees(calls) }
 test "the map still agrees over a long run" { expect_map_agrees(long_run(each(1, 2, 3, 4))) }
-test "the set agrees with a plain list" (steps: List<Step>) { expect_set_agrees(steps) }
+test "the set agrees with a plain list" (calls: List<Call>) { expect_set_agrees(calls) }
 test "the set still agrees over a long run" { expect_set_agrees(long_run(each(1, 2, 3, 4))) }
 
 type Rows = List<(Int, Int)>
@@ -367,26 +379,19 @@ fn Model.become(edit self, rows: Rows, is_rename: Bool) {
   @rows = rows
 }
 
-fn History.apply(edit self, step: Step, value: Int) -> Outcome {
+fn History.apply(edit self, call: Call, value: Int) -> Outcome {
   before = copy @model.rows
-  writes = match step.action {
-    :put | :union_with => true
-    :set => @model.has(step.key)
-    :set_at => @model.cursors[step.cursor] is not none
-    :put_all => not step.right.is_empty()
+  writes = match call.action {
+    :put | :update_or_insert => true
+    :set => @model.has(call.key)
+    :set_at => @model.cursors[call.cursor] is not none
+    :put_all => not call.right.is_empty()
     else => false
   }
 
-  // A history has no `union_with`, so that action stands for `update_or_insert`.
-  outcome = if step.action is :union_with {
-    @model.put(step.key, blend(step.key, @model.get(step.key) else step.other, value))
-    Outcome.done
-  } else {
-    @model.apply(step, value)
-  }
-
+  outcome = @model.apply(call, value)
   if writes or keys_of(before) != keys_of(@model.rows) {
-    is_rename = step.action is :rename | :rename_keys
+    is_rename = call.action is :rename | :rename_keys
     @open.push(Recorded { before, after: @model.rows, is_rename })
   }
 
@@ -427,18 +432,20 @@ fn History.redo(edit self) -> Bool {
 fn apply_to_draft(
   edit draft: UndoableMap<Int, Int>,
   edit cursor: Cursor,
-  step: Step,
+  call: Call,
   value: Int,
 ) -> Outcome {
-  Step { action, key, other, .. } = step
+  Call { action, key, other, .. } = call
   match action {
     :put => return :value(draft.put(key, value))
     :get_or_insert => return :value(draft.get_copy_or_insert(key, value))
+    :update_or_insert =>
+      draft.update_or_insert(key, other, ours => { ours = blend(key, ours, value) })
     :insert_before => draft.insert_before(other, key, value)
     :insert_after => draft.insert_after(other, key, value)
     :insert_at => draft.insert_at(cursor, key, value)
     :rename => draft.rename(key, other)
-    :rename_keys => return :value(draft.rename_keys(name => new_name(step, name)))
+    :rename_keys => return :value(draft.rename_keys(name => new_name(call, name)))
     :move_before => draft.move_before(other, key)
     :move_after => draft.move_after(other, key)
     :move_to_front => draft.move_to_front(key)
@@ -454,7 +461,6 @@ fn apply_to_draft(
       is_updated = draft.update_at(cursor, stored => { stored = value })
       expect is_updated == (draft.key_at(cursor) is not none)
     }
-    :union_with => draft.update_or_insert(key, other, ours => { ours = blend(key, ours, value) })
     :advance => return :stepped(draft.advance(cursor))
     :retreat => return :stepped(draft.retreat(cursor))
     :seek => draft.seek(cursor, key)
@@ -463,14 +469,14 @@ fn apply_to_draft(
       expect not draft.is_open(cursor)
       cursor = draft.cursor_at(key) else draft.cursor_at_start()
     }
-    :put_all => draft.put_all(right_map(step, value))
-    :union | :intersection | :difference => panic("these make new maps")
+    :put_all => draft.put_all(right_map(call, value))
+    :union | :union_with | :intersection | :difference => return :no_such_method
   }
 
   :done
 }
 
-type Command = change(Step) | end | cancel | undo | redo | mark_saved | set_limit(Limit)
+type Command = change(Call) | end | cancel | undo | redo | mark_saved | set_limit(Limit)
 type Limit = Int where 0 <= it <= 8
 
 fn expect_draft_shows(draft: UndoableMap<Int, Int>, cursors: [Cursor], history: History) {
@@ -504,13 +510,13 @@ fn expect_history_agrees(commands: [Command], limit: Limit) {
   for value, command in commands {
     (could_undo, could_redo) = (draft.can_undo(), draft.can_redo())
     match command {
-      :change(step) => {
-        if step.action is :union | :intersection | :difference { continue }
-        outcome = apply_to_draft(edit draft, edit cursors[step.cursor], step, value) catch why {
+      :change(call) => {
+        outcome = apply_to_draft(edit draft, edit cursors[call.cursor], call, value) catch why {
           :refused(why)
         }
 
-        expected = history.apply(step, value) catch why { :refused(why) }
+        if outcome is :no_such_method { continue }
+        expected = history.apply(call, value) catch why { :refused(why) }
         expect outcome == expected
       }
       :end => {
@@ -543,8 +549,8 @@ fn expect_history_agrees(commands: [Command], limit: Limit) {
 // Undos and redos come in runs, so that they reach both ends of the history.
 fn long_session(seed: Int, limit: Limit) -> List<Command> {
   var rng = random.new(seed), commands = List<Command>()
-  for step in long_run(seed) {
-    commands.push(:change(step))
+  for call in long_run(seed) {
+    commands.push(:change(call))
     match rng.below(20) {
       0..=4 => commands.push(:end)
       5 => commands.push(:cancel)
