@@ -244,6 +244,25 @@ fn apply_to_map(
 
 fn row_of(entry: Entry<Int, Int>) -> (Int, Int) { (entry.key, entry.value) }
 
+// Checks every way to read a map.
+fn expect_map_shows(map: OrderedMap<Int, Int>, cursors: [Cursor], model: Model) {
+  expect map.pairs() == model.rows and map.keys() == keys_of(model.rows)
+  expect map.values() == model.rows.map(row => row.1)
+  expect map.size() == model.rows.size and map.is_empty() == model.rows.is_empty()
+  expect map.iter().map(entry => row_of(entry)) == model.rows
+  expect map.iter_reversed().map(entry => row_of(entry)) == model.rows.reversed()
+  expect map.first().map(row_of) == model.rows.first()
+  expect map.last().map(row_of) == model.rows.last()
+  expect cursors.map(cursor => map.key_at(cursor)) == model.cursors
+  for which, cursor in cursors {
+    expect map.value_at(cursor) == model.get(model.cursors[which])
+  }
+
+  for key in 0..key_count {
+    expect map.get(key) == model.get(key) and map.has(key) == model.has(key)
+  }
+}
+
 fn expect_map_agrees(calls: [Call]) {
   var map = OrderedMap<Int, Int>.new()
   var cursors = List.filled_by(cursor_count, _ => map.cursor_at_end())
@@ -255,19 +274,7 @@ fn expect_map_agrees(calls: [Call]) {
 
     expected = model.apply(call, value) catch why { :refused(why) }
     expect outcome == expected
-    expect map.pairs() == model.rows and map.size() == model.rows.size
-    expect map.iter().map(entry => row_of(entry)) == model.rows
-    expect map.iter_reversed().map(entry => row_of(entry)) == model.rows.reversed()
-    expect map.first().map(row_of) == model.rows.first()
-    expect map.last().map(row_of) == model.rows.last()
-    expect cursors.map(cursor => map.key_at(cursor)) == model.cursors
-    for which, cursor in cursors {
-      expect map.value_at(cursor) == model.get(model.cursors[which])
-    }
-
-    for key in 0..key_count {
-      expect map.get(key) == model.get(key) and map.has(key) == model.has(key)
-    }
+    expect_map_shows(map, cursors, model)
   }
 }
 
@@ -479,24 +486,27 @@ fn apply_to_draft(
 type Command = change(Call) | end | cancel | undo | redo | mark_saved | set_limit(Limit)
 type Limit = Int where 0 <= it <= 8
 
-fn expect_draft_shows(draft: UndoableMap<Int, Int>, cursors: [Cursor], history: History) {
-  model = history.model
-  expect draft.pairs() == model.rows and draft.keys() == keys_of(model.rows)
-  expect draft.values() == model.rows.map(row => row.1)
-  expect draft.size() == model.rows.size and draft.is_empty() == model.rows.is_empty()
-  expect draft.iter().map(entry => row_of(entry)) == model.rows
-  expect draft.iter_reversed().map(entry => row_of(entry)) == model.rows.reversed()
-  expect draft.first().map(row_of) == model.rows.first()
-  expect draft.last().map(row_of) == model.rows.last()
-  expect cursors.map(cursor => draft.key_at(cursor)) == model.cursors
-  for which, cursor in cursors {
-    expect draft.value_at(cursor) == model.get(model.cursors[which])
+// A map with a history has lookups of its own, which have to give its plain map's answers.
+fn expect_reads_as_its_map(draft: UndoableMap<Int, Int>, cursors: [Cursor]) {
+  map = draft.map
+  expect (draft.pairs(), draft.keys(), draft.values()) == (map.pairs(), map.keys(), map.values())
+  expect (draft.size(), draft.is_empty()) == (map.size(), map.is_empty())
+  expect draft.first() == map.first() and draft.last() == map.last()
+  expect draft.iter().list() == map.iter().list()
+  expect draft.iter_reversed().list() == map.iter_reversed().list()
+  for cursor in cursors {
+    expect draft.key_at(cursor) == map.key_at(cursor)
+      and draft.value_at(cursor) == map.value_at(cursor)
   }
 
   for key in 0..key_count {
-    expect draft.get(key) == model.get(key) and draft.has(key) == model.has(key)
+    expect draft.get(key) == map.get(key) and draft.has(key) == map.has(key)
   }
+}
 
+fn expect_draft_shows(draft: UndoableMap<Int, Int>, cursors: [Cursor], history: History) {
+  expect_map_shows(draft.map, cursors, history.model)
+  expect_reads_as_its_map(draft, cursors)
   expect draft.is_modified() == (history.point != history.mark or not history.open.is_empty())
   expect draft.is_modified() or draft.pairs() == history.saved_rows
 }
