@@ -208,8 +208,8 @@ pub fn OrderedMap.clear(edit self) {
   self = OrderedMap { ..OrderedMap<K, V>.new(), cursors }
 }
 
-// Puts back a copy that was made of this map, as an undo or a redo does. The entries and cursors
-// are then the snapshot's, so a cursor that was opened since is closed.
+// Puts back a copy that was made of this map. The entries and cursors are then the snapshot's, so a
+// cursor that was opened since is closed.
 //
 // Use this and not `=`, which would also make the map forget which cursors it has handed out, so
 // that a new one could be taken for an old one. Maps inside the values are put back as by `=`.

@@ -1,5 +1,5 @@
 // A hash map and a hash set that remember their order, with moves beside other keys, renaming in
-// place, and cursors that survive edits.
+// place, and cursors that survive edits. A map can also keep a history, for undo and redo.
 
 pub module
 

@@ -141,8 +141,8 @@ pub fn cursor_finds_the_survivor(
   document.key_at(cursor)
 }
 
-// A cursor that's opened after an undo is never taken for one from before it.
-pub fn undo_revives_no_cursor(edit document: Document, snapshot: Document) -> Bool {
+// A cursor that's opened after a `restore` is never taken for one from before it.
+pub fn restore_revives_no_cursor(edit document: Document, snapshot: Document) -> Bool {
   claim result
 
   earlier = document.cursor_at_end()

@@ -4,7 +4,7 @@ import ordered { OrderedMap, OrderedSet }
 import random
 import ./helpers { letters }
 
-test "equality goes by keys, values and order, and not by history or cursors" {
+test "equality goes by keys, values and order, and not by past edits or cursors" {
   var map = OrderedMap<Text, Int>.of_pairs([("b", 1), ("a", 0)])
   expect map != letters("ab") and map != letters("ba")
   map.move_to_front("a")

@@ -11,11 +11,11 @@ type Numbers = OrderedMap<Int, Int>
 
 fn numbers(size: Size) -> Numbers { Numbers.of_pairs(List.filled_by(size, key => (key, key))) }
 
-// How many bytes a snapshot for undo takes.
+// How many bytes a snapshot takes.
 fn snapshot_bytes(map: Numbers) -> Int {
-  var history = List<Numbers>()
-  history.reserve(1)
-  sim.bytes_allocated(() => history.push(copy map))
+  var snapshots = List<Numbers>()
+  snapshots.reserve(1)
+  sim.bytes_allocated(() => snapshots.push(copy map))
 }
 
 // This is ample for a map with one entry and one cursor.
@@ -88,15 +88,15 @@ fn rebuilt(map: Numbers, cursors: [Cursor]) -> Numbers {
 }
 
 // A table may keep room for four times what it holds, and twice that once it's rounded up.
-fn expect_no_cost_of_history(map: Numbers, cursors: [Cursor]) {
+fn expect_costs_about_as_if_rebuilt(map: Numbers, cursors: [Cursor]) {
   expect snapshot_bytes(map) <= 8 * snapshot_bytes(rebuilt(map, cursors)) + small_map_bytes
 }
 
-test "a snapshot costs about the same whatever the map's history" (phases: [Phase; 6]) {
+test "a snapshot costs about the same however the map has grown and shrunk" (phases: [Phase; 6]) {
   var map = numbers(many), cursors = List<Cursor>()
   for phase in phases {
     run(edit map, edit cursors, phase)
-    expect_no_cost_of_history(map, cursors)
+    expect_costs_about_as_if_rebuilt(map, cursors)
   }
 }
 
@@ -107,7 +107,7 @@ test "a crowd of cursors that leaves one on each entry leaves nothing else" {
     for cursor in cursors[staying..] { map.advance(cursor) }
   }
 
-  expect_no_cost_of_history(map, cursors)
+  expect_costs_about_as_if_rebuilt(map, cursors)
 }
 
 // A copy has no spare room in its lists, so a snapshot doesn't show what the map itself holds. The
@@ -136,7 +136,7 @@ test "a map doesn't keep the room of entries that were removed" {
   })
 }
 
-test "a map holds about the same whatever its history" (phases: [Phase; 4]) {
+test "a map holds about the same however it has grown and shrunk" (phases: [Phase; 4]) {
   with_memory_counted(() => {
     var map = numbers(many), cursors = List<Cursor>()
     for phase in phases { run(edit map, edit cursors, phase) }

@@ -1,3 +1,5 @@
+// Putting a snapshot back with `restore`. A history's undo and redo are in history.tests.
+
 import ordered { Cursor, OrderedMap, OrderedSet }
 import ./helpers { letters, spelled }
 
@@ -13,7 +15,7 @@ test "restoring a snapshot brings back its entries and its selection" {
   expect map == letters("abc") and map.key_at(selection) == "b"
 }
 
-test "a cursor that an undo closed isn't mistaken for a later one" {
+test "a cursor that a restore closed isn't mistaken for a later one" {
   var map = letters("abc")
   snapshot = copy map
   first = try map.cursor_at("c")
@@ -26,7 +28,7 @@ test "a cursor that an undo closed isn't mistaken for a later one" {
   expect map.key_at(second) == "a"
 }
 
-test "a redo brings back the cursor that the undo closed" {
+test "a later snapshot brings back the cursor that an earlier one closed" {
   var map = letters("abc")
   before = copy map
   first = try map.cursor_at("c")
@@ -50,7 +52,7 @@ test "a set is restored as a map is" {
 }
 
 // A number picks one of the snapshots or cursors that there have been so far.
-type Step = save | restore(u8) | close(u8) | push | pop | clear
+type Action = save | restore(u8) | close(u8) | push | pop | clear
 
 // What a map shows of itself, and of each of these cursors that's open.
 fn view(map: OrderedMap<Int, Int>, cursors: [Cursor]) -> (List<(Int, Int)>, List<(Cursor, Int?)>) {
@@ -58,15 +60,15 @@ fn view(map: OrderedMap<Int, Int>, cursors: [Cursor]) -> (List<(Int, Int)>, List
   (map.pairs(), open.map(cursor => (cursor, map.key_at(cursor))))
 }
 
-test "no history of undos and redos hands out a cursor twice" (steps: List<Step>) {
+test "no run of snapshots and restores hands out a cursor twice" (actions: List<Action>) {
   var map = OrderedMap<Int, Int>.new()
   var cursors: List<Cursor> = [map.cursor_at_end()]
-  var history = List.filled(1, (copy map, view(map, cursors)))
-  for number, step in steps {
-    match step {
-      :save => history.push((copy map, view(map, cursors)))
+  var snapshots = List.filled(1, (copy map, view(map, cursors)))
+  for number, action in actions {
+    match action {
+      :save => snapshots.push((copy map, view(map, cursors)))
       :restore(pick) => {
-        (snapshot, seen) = history[Int(pick) % history.size]
+        (snapshot, seen) = snapshots[Int(pick) % snapshots.size]
         map.restore(snapshot)
         expect view(map, cursors) == seen
       }
