@@ -5,17 +5,22 @@ import json { Json }
 import ordered { OrderedMap }
 import sim
 
-type Node = number(Int) | table(OrderedMap<Text, Node>)
+type Table = OrderedMap<Text, Node>
+type Node = number(Int) | table(Table) | frozen_table(Frozen<Table>)
 type PlainNode = number(Int) | table(Map<Text, PlainNode>)
 
 Node is Json, Bytes
 PlainNode is Json, Bytes
 
 // A table of `size` numbers, inside `depth` others.
-fn nested(size: Size, depth: Size) -> Node {
-  var node = Node.table(OrderedMap.of_pairs(List.filled_by(size, n => ("{n}", Node.number(n)))))
-  for _ in 0..depth { node = :table(OrderedMap.of_pairs([("inner", node)])) }
+fn nested(size: Size, depth: Size, is_frozen: Bool = false) -> Node {
+  var node = node_of(Table.of_pairs(List.filled_by(size, n => ("{n}", Node.number(n)))), is_frozen)
+  for _ in 0..depth { node = node_of(Table.of_pairs([("inner", node)]), is_frozen) }
   node
+}
+
+fn node_of(take table: Table, is_frozen: Bool) -> Node {
+  if is_frozen { :frozen_table(Frozen.of(table)) } else { :table(table) }
 }
 
 fn plain_nested(size: Size, depth: Size) -> PlainNode {
@@ -43,6 +48,11 @@ test "a large table costs no more to save inside 50 others" {
   expect json.encode_deep(deep) == json.encode_deep(plain) and as_bytes(deep) == as_bytes(plain)
   expect json_cost(deep) <= 2 * json_cost(alone)
   expect bytes_cost(deep) <= 2 * bytes_cost(alone)
+}
+
+test "a frozen inner map isn't copied again for each level that's saved" {
+  (alone, deep) = (nested(1000, 0, is_frozen: true), nested(1000, 50, is_frozen: true))
+  expect json_cost(deep) <= 2 * json_cost(alone)
 }
 
 // The ways that one map can be inside another.
