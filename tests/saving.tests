@@ -1,9 +1,65 @@
-// An OrderedMap is written and read just as a Map with the same entries in the same order is.
+// A map or a set is written and read just as a Map or a Set with the same entries in the same order
+// is.
 
 import bytes { Anywhere, Bytes }
 import json { Json }
-import ordered { OrderedMap, UndoableMap }
+import ordered { OrderedMap, OrderedSet, UndoableMap }
+import random
 import time
+
+data Document { sections: OrderedMap<Text, OrderedMap<Text, Int>>, tags: OrderedSet<Text> }
+
+Document is Json, Bytes
+
+test "a document keeps its order from loading to saving" {
+  var document =
+    json.decode<Document>(`{"sections":{"z":{"b":1,"10":2,"2":3},"a":{}},"tags":["y","x"]}`)
+  edit section = try document.sections.get("z")
+  section.rename("10", "ten")
+  section.move_to_back("b")
+  expect json.encode(document) == `{"sections":{"z":{"ten":2,"2":3,"b":1},"a":{}},"tags":["y","x"]}`
+  expect bytes.try_decode<Document>(bytes.encode(document)) == document
+}
+
+test "a document that repeats a key is refused, since a value would be lost" {
+  expect json.try_decode<OrderedMap<Text, Int>>(`{"a":1,"a":2}`) is none
+  expect json.try_decode<OrderedMap<Int, Int>>("[[7,1],[8,2]]") is not none
+  expect json.try_decode<OrderedMap<Int, Int>>("[[7,1],[7,2]]") is none
+  expect json.try_decode<OrderedSet<Int>>("[7,8,7]") is none
+}
+
+test "any map reads back as it was written" (pairs: List<(Int, Text)>) {
+  map = OrderedMap.of_pairs(pairs)
+  expect json.decode<OrderedMap<Int, Text>>(json.encode(map)) == map
+}
+
+// The keys look like numbers, which some JSON writers sort. The sizes make the hash tables grow.
+test "a large, edited map is saved and loaded in its own order" {
+  var keys = List.filled_by(each(9, 17, 300, 5000), number => "{number}")
+  var map = OrderedMap<Text, Int>.of_pairs(keys.map(key => (key, key.size)))
+  var set = OrderedSet<Text>.of(keys)
+  var rng = random.new(1)
+  rng.shuffle(edit keys)
+  for key in keys.split_off(keys.size * 2 / 3) {
+    map.remove(key)
+    set.remove(key)
+  }
+
+  for key in keys {
+    map.move_to_back(key)
+    set.move_to_back(key)
+  }
+
+  pairs = keys.map(key => (key, Int(key.size)))
+  object = "\{" + keys.map(key => "\"{key}\":{key.size}").join(",") + "}"
+  expect json.encode(map) == object
+  expect json.decode<OrderedMap<Text, Int>>(object).pairs() == pairs
+  expect bytes.try_decode<OrderedMap<Text, Int>>(bytes.encode(map))?.pairs() == pairs
+
+  array = "[" + keys.map(key => "\"{key}\"").join(",") + "]"
+  expect json.encode(set) == array and json.decode<OrderedSet<Text>>(array).keys() == keys
+  expect bytes.try_decode<OrderedSet<Text>>(bytes.encode(set))?.keys() == keys
+}
 
 type Letters = OrderedMap<Text, Int>
 
@@ -31,7 +87,7 @@ fn json_error<T: Json + Owned>(written: Str) -> Text? {
   none
 }
 
-fn expect_saved_as_a_map<K: Json + Bytes<Anywhere> + Key + Copy + Owned, V: Json + Bytes<Anywhere> + Equal + Copy + Owned>(
+pub fn expect_saved_as_a_map<K: Json + Bytes<Anywhere> + Key + Copy + Owned, V: Json + Bytes<Anywhere> + Equal + Copy + Owned>(
   map: OrderedMap<K, V>,
 ) {
   plain = Map.of_pairs(map.pairs())
@@ -149,69 +205,14 @@ test "maps can nest as deeply as Maps can, and no deeper" {
   expect fits(node, depth) == (is_allowed, is_allowed, is_allowed)
 }
 
-data NoteV1 is Json, Bytes { text: Text }
-data Note { title: Text }
-data Folder { notes: OrderedMap<Text, Note>, folders: OrderedMap<Text, Folder> }
-
-Note is Json, Bytes {
-  version = 2
-  is_saved = true
-  fn upgrade(take old: NoteV1) -> Note { Note { title: old.text } }
-}
-
-Folder is Json, Bytes { is_saved = true }
-
-// Without its version, a Note would be read back as a NoteV1.
-test "a map of saved records is written with their versions" {
-  note = Note { title: "a" }
-  notes = OrderedMap<Text, Note>.of_pairs([("n", note)])
-  expect json.encode(notes) == `{"n":{"stet_version":2,"title":"a"}}`
-  expect json.decode<OrderedMap<Text, Note>>(`{"n":{"text":"a"}}`) == notes
-  expect_saved_as_a_map(notes)
-  expect_saved_as_a_map(OrderedMap<Note, Int>.of_pairs([(note, 1)]))
-  expect_saved_as_a_map(OrderedMap<Text, List<Note>>.of_pairs([("l", [note])]))
-  expect_saved_as_a_map(OrderedMap<Text, OrderedMap<Text, Note>>.of_pairs([("m", notes)]))
-
-  folders = OrderedMap<Text, Folder>.of_pairs([("f", Folder { notes, folders: OrderedMap.new() })])
-  expect json.encode_deep(folders) == `{"f":{"notes":` + json.encode(notes) + `,"folders":{}}}`
-}
-
-data MemoV1 is Json, Bytes { text: Text }
-data Memo { title: Text }
-data BoardV1 is Bytes { memos: Map<Text, MemoV1> }
-data Board { memos: OrderedMap<Text, Memo> }
-data Message is Json { memos: OrderedMap<Text, Memo> }
-
-Memo is Json, Bytes {
-  version = 2
-  fn upgrade(take old: MemoV1) -> Memo { Memo { title: old.text } }
-}
-
-Board is Json, Bytes { is_saved = true }
-
-test "a record that isn't itself saved has its version only inside a document that is" {
-  memos = OrderedMap<Text, Memo>.of_pairs([("m", Memo { title: "a" })])
-  old_board = BoardV1 { memos: Map.of_pairs([("m", MemoV1 { text: "a" })]) }
-  expect bytes.try_decode<Board>(bytes.encode(old_board)) == Board { memos }
-  expect bytes.try_decode<Board>(bytes.encode(Board { memos })) == Board { memos }
-  expect json.encode(Board { memos }) == `{"memos":{"m":{"stet_version":2,"title":"a"}}}`
-
-  sent = `{"memos":{"m":{"title":"a"}}}`
-  expect json.encode(Message { memos }) == sent and json.decode<Message>(sent).memos == memos
-  expect_saved_as_a_map(memos)
-}
-
 data Project is Json { name: Text, notes: UndoableMap<Text, Int> }
 type Tree is Json = leaf | table(UndoableMap<Text, Tree>)
 
-test "a map with a history is saved inside a record, a map or its own kind" {
+test "a map with a history is saved inside a record or its own kind" {
   written = `{"name":"p","notes":{"b":1,"a":2}}`
   expect json.encode(json.decode<Project>(written)) == written
   nested = `{"table":{"b":"leaf","a":{"table":{}}}}`
   expect json.encode_deep(json.decode<Tree>(nested)) == nested
-
-  notes = OrderedMap<Text, Note>.of_pairs([("n", Note { title: "a" })]).with_history(1)
-  expect_saved_as_a_map(OrderedMap<Text, UndoableMap<Text, Note>>.of_pairs([("m", notes)]))
 }
 
 // An untagged variant can hold a map this way too, though it's dear to save when it's deep.
