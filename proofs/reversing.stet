@@ -43,6 +43,8 @@ proof fn removal_is_reversed<K: Key, V>(
   at = was.rank(key)
   index_is_rank(now, key_of(next))
   ranks_close_up(was, now, key)
+
+  // The later entries have moved up by one, so the pairs are the old ones without that entry's.
   contents_are(now, was.contents().without(at))
 }
 
