@@ -80,6 +80,8 @@ spec fn after_change<K: Key, V>(pairs: [(K, V)], change: Change<K, V>) -> [(K, V
   }
 }
 
+spec fn key_of<K>(pin: Pin<K>?) -> K? { (try pin).key() }
+
 spec fn index_of<K: Key, V>(pairs: [(K, V)], key: K?) -> Int {
   claim 0 <= result <= pairs.size
 

@@ -102,8 +102,6 @@ fn Change.detached(self) -> Detached? {
   if self is :reinsert(_, _, _, detached) | :rename_back(_, _, detached) { detached } else { none }
 }
 
-spec fn key_of<K>(pin: Pin<K>?) -> K? { (try pin).key() }
-
 spec fn OrderedMap.is_place_of(self, pin: Pin<K>?, place: Place) -> Bool {
   if place is some(slot) {
     slot < @size() and pin is some(held) and held.key() == @slot_keys.key_at(slot)
